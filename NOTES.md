@@ -1,0 +1,19 @@
+# Notes
+
+## Open questions
+- **What if the voltage never falls,** as with a broken bleed resistor? SPEC.md gives no limit, so the wait is extended for as long as the readings stay high, and the operator sees each one. It's for the station to give up, by dropping the call. The same goes for a probe that never answers.
+- **What's the wait at exactly the threshold?** That voltage isn't below the threshold, so it isn't safe. The wait is 1 ms, the first whole millisecond at which it would be.
+- **Does the probe's range apply to the last measured voltage?** It doesn't here, since the test's own meter may read far higher than the probe. That voltage only has to be finite and not negative.
+
+## Rules that must always hold
+1. A cable is only declared safe after a probe reading below the threshold, and the operator is shown that very reading.
+2. The computed wait is a whole number of milliseconds, rounded up, and never shorter than the exact decay time.
+3. The wait is zero for a voltage that's already below the threshold, and for no other.
+4. The probe isn't read until the whole wait has been slept. A reading that's still too high extends the wait, by the time that this reading needs.
+5. A reading that's negative, not finite or above the probe's range is a fault. It ends the call, and the cable isn't declared safe.
+6. A probe that's stuck at the top of its range never clears a cable.
+
+## Other rules
+- Capacitance, resistance, the threshold and the probe's range have to be finite and above zero. A zero is refused, since it's likely to be a setting that nobody filled in.
+- A reading of exactly the probe's range is valid, and so is -0.0, which is zero.
+- The time that the display takes is added to the wait, and never taken from it.
