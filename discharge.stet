@@ -16,14 +16,36 @@ pub data Setup {
   bleed_ohms: Positive,
   // The cable is safe below this voltage, and not at it.
   safe_volts: Positive,
+  // The top of the probe's range. A probe may read this for any higher voltage, so a threshold
+  // above it would clear a cable that's still charged.
+  probe_max_volts: Positive,
+} where safe_volts <= probe_max_volts, "the safe voltage must be within the probe's range"
+
+// The station's voltage probe.
+pub port Probe {
+  // Takes a new reading, on a range that goes up to `max_volts`. Return what the probe says, even
+  // if that's impossible, since the library checks it. Return `failed` if there's no reading.
+  read(max_volts: F64) readonly within forever -> volts(F64) | failed(Text)
+    guarded claim if result is :volts(volts) { volts.is_finite() and 0.0 <= volts <= max_volts }
 }
 
 // Why a cable wasn't declared safe.
-pub type Fault = wait_too_long
+pub type Fault =
+  // The probe's reading was negative, not finite or above its range.
+  | bad_reading
+  // The probe gave no reading, for this reason.
+  | probe_failed(Text)
+  // The call was canceled, or ran out of the time that its caller gave it.
+  | interrupted
+  // The wait would be over 292 million years, which is more milliseconds than 64 bits can count.
+  | wait_too_long
 
 Fault is Shown {
   fn text(self) -> Text {
     match self {
+      :bad_reading => "the probe's reading was negative, not finite or above its range"
+      :probe_failed(reason) => "the probe failed: {reason}"
+      :interrupted => "the wait was interrupted"
       :wait_too_long => "the wait is too long to count in milliseconds"
     }
   }
@@ -39,4 +61,29 @@ export fn wait_ms(setup: Setup, volts: Volts) -> Int fails Fault {
 
   curve = decay.Curve.new(setup.capacitance_farads, setup.bleed_ohms, volts, setup.safe_volts)
   curve.time_to_threshold() else fail :wait_too_long
+}
+
+// Sleeps for as long as `last_volts` needs to decay, and then reads the probe. It repeats that from
+// each reading until one is below the safe voltage, and returns that reading. After any error,
+// treat the cable as charged.
+export fn wait_until_safe(setup: Setup, last_volts: Volts) waits -> Volts fails Fault {
+  var volts = last_volts
+  loop {
+    sleep(wait_ms(setup, volts))
+    volts = read_probe(setup.probe_max_volts)
+    if volts < setup.safe_volts { return volts }
+  }
+}
+
+fn sleep(ms: Int) {
+  if Timer.sleep(Duration.from_ms(ms)) is not :woke { fail Fault.interrupted }
+}
+
+fn read_probe(max_volts: Positive) -> Volts {
+  match Probe.read(max_volts) {
+    :volts(volts) => volts
+    :failed(reason) => fail Fault.probe_failed(reason)
+    :malformed => fail Fault.bad_reading
+    :timed_out | :canceled => fail Fault.interrupted
+  }
 }

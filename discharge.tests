@@ -1,11 +1,13 @@
+import sim
+import tasks
 import ./exact
 
-fn cable(farads: Positive, ohms: Positive, safe: Positive) -> Setup {
-  Setup { capacitance_farads: farads, bleed_ohms: ohms, safe_volts: safe }
+fn setup_of(farads: Positive, ohms: Positive, safe: Positive) -> Setup {
+  Setup { capacitance_farads: farads, bleed_ohms: ohms, safe_volts: safe, probe_max_volts: safe }
 }
 
 fn wait_for(farads: Positive, ohms: Positive, volts: Volts, safe: Positive) -> Int {
-  wait_ms(cable(farads, ohms, safe), volts)
+  wait_ms(setup_of(farads, ohms, safe), volts)
 }
 
 // These waits were worked out with Python's decimal module, to 120 digits.
@@ -68,5 +70,114 @@ test "the wait is the exact time rounded up, where that's a hair from a whole mi
   volts = 50.0 * (whole_ms / time_constant_ms).exp()
   for near in [volts.nextafter(0.0), volts, volts.nextafter(F64.infinity())] {
     expect_exact_wait(farads, ohms, near, 50.0)
+  }
+}
+
+// RC is 2 s, so 5000 V needs 9211 ms, and 100 V needs 1387 ms.
+const station = Setup {
+  capacitance_farads: 2e-6,
+  bleed_ohms: 1e6,
+  safe_volts: 50.0,
+  probe_max_volts: 10_000.0,
+}
+
+// A probe that gives these readings in turn, and notes when it was asked.
+type ScriptedProbe { readings: List<F64>, start: MonotonicTime, read_at_ms: List<Int> = [] }
+
+ScriptedProbe is Probe {
+  fn read(edit self, _max_volts: F64) -> Probe.read {
+    @read_at_ms.push((Clock.monotonic() - @start).ms())
+    :volts(@readings[@read_at_ms.size - 1])
+  }
+}
+
+fn script(take readings: List<F64>) -> ScriptedProbe {
+  sim.set_max_delay(0ms)
+  ScriptedProbe { readings, start: Clock.monotonic() }
+}
+
+test "the probe is read after the wait, and its reading is returned" with Probe = script([49.9]) {
+  expect wait_until_safe(station, 5000.0) == 49.9
+  expect Probe.read_at_ms == [9211]
+}
+
+test "a cable that was already low is still read" with Probe = script([3.0]) {
+  expect wait_until_safe(station, 10.0) == 3.0
+  expect Probe.read_at_ms == [0]
+}
+
+test "a high reading overrules a low last voltage" with Probe = script([5000.0, 49.0]) {
+  expect wait_until_safe(station, 0.0) == 49.0
+  expect Probe.read_at_ms == [0, 9211]
+}
+
+test "each high reading extends the wait by its own decay time"
+    with Probe = script([100.0, 10_000.0, 50.0, 0.0]) {
+  expect wait_until_safe(station, 5000.0) == 0.0
+  expect Probe.read_at_ms == [9211, 9211 + 1387, 9211 + 1387 + 10_597, 9211 + 1387 + 10_597 + 1]
+}
+
+test "the last voltage may be above the probe's range" with Probe = script([1.0]) {
+  expect wait_until_safe(station, 50_000.0) == 1.0
+  expect Probe.read_at_ms == [13_816]
+}
+
+test "a fault ends the call, though the next reading would be low" with Probe = script([1.0]) {
+  (answer, fault) = each(
+    (Probe.read.malformed, Fault.bad_reading),
+    (Probe.read.failed("no contact"), Fault.probe_failed("no contact")),
+    (Probe.read.timed_out, Fault.interrupted),
+    (Probe.read.canceled, Fault.interrupted),
+  )
+  Probe.read.answer_next(:volts(100.0))
+  Probe.read.answer_next(answer)
+  found: Fault? = {
+    _ = wait_until_safe(station, 5000.0)
+    none
+  } catch e {
+    e
+  }
+
+  expect found == fault
+  expect Probe.read.calls.size == 2
+}
+
+test "a sleep that's cut short doesn't lead to a reading" with Probe = script([1.0]) {
+  expect tasks.limit_waits(9210ms, () => wait_until_safe(station, 5000.0)) fails :interrupted
+  expect Probe.read never called
+}
+
+test "a probe that's stuck at the top of its range never clears the cable"
+    with Probe = script(List.filled(100, 50.0)) {
+  narrow = Setup { ..station, probe_max_volts: 50.0 }
+  expect tasks.limit_waits(50ms, () => wait_until_safe(narrow, 0.0)) fails :interrupted
+  expect Probe.read.calls.size >= 50
+}
+
+// A cable that decays from 5000 V, at its own rate.
+type SimulatedCable { time_constant: Duration, start: MonotonicTime }
+
+fn SimulatedCable.volts(self) -> F64 {
+  5000.0 * (-(Clock.monotonic() - @start).float_seconds() / @time_constant.float_seconds()).exp()
+}
+
+SimulatedCable is Probe {
+  fn read(self, _max_volts: F64) -> Probe.read {
+    if sim.should_fail("read") { :failed("no contact") } else { :volts(@volts()) }
+  }
+}
+
+test "whatever fails, and however wrong the setup's RC is, a charged cable isn't cleared" {
+  cable = SimulatedCable { time_constant: each(1s, 2s, 7s), start: Clock.monotonic() }
+  with Probe = cable {
+    is_cleared = simulate(
+      () => {
+        _ = wait_until_safe(station, 5000.0)
+        true
+      } catch _ {
+        false
+      }
+    )
+    if is_cleared { expect cable.volts() < 50.0 }
   }
 }
