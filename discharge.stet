@@ -29,6 +29,19 @@ pub port Probe {
     guarded claim if result is :volts(volts) { volts.is_finite() and 0.0 <= volts <= max_volts }
 }
 
+// What the operator sees. The wait doesn't run on during these calls, so keep them quick.
+pub port Panel {
+  // Shows the time until the next reading. It's called as a wait begins, and then each time that a
+  // whole number of seconds is left, down to 0.
+  show_countdown(ms_left: Int)
+
+  // Shows a reading that wasn't low enough. Another countdown follows.
+  show_still_charged(volts: F64)
+
+  // Declares the cable safe, and shows the reading that cleared it.
+  show_safe(volts: F64)
+}
+
 // Why a cable wasn't declared safe.
 pub type Fault =
   // The probe's reading was negative, not finite or above its range.
@@ -69,14 +82,29 @@ export fn wait_ms(setup: Setup, volts: Volts) -> Int fails Fault {
 export fn wait_until_safe(setup: Setup, last_volts: Volts) waits -> Volts fails Fault {
   var volts = last_volts
   loop {
-    sleep(wait_ms(setup, volts))
+    count_down(wait_ms(setup, volts))
     volts = read_probe(setup.probe_max_volts)
-    if volts < setup.safe_volts { return volts }
+    if volts < setup.safe_volts {
+      Panel.show_safe(volts)
+      return volts
+    }
+
+    Panel.show_still_charged(volts)
   }
 }
 
-fn sleep(ms: Int) {
-  if Timer.sleep(Duration.from_ms(ms)) is not :woke { fail Fault.interrupted }
+const tick_ms = 1000
+
+fn count_down(ms: Int) {
+  var ms_left = ms
+  Panel.show_countdown(ms_left)
+  while ms_left > 0 {
+    // The odd part of a second goes first, so that the later ticks are on whole seconds.
+    step = (ms_left - 1) % tick_ms + 1
+    if Timer.sleep(Duration.from_ms(step)) is not :woke { fail Fault.interrupted }
+    ms_left -= step
+    Panel.show_countdown(ms_left)
+  }
 }
 
 fn read_probe(max_volts: Positive) -> Volts {

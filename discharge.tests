@@ -91,6 +91,17 @@ ScriptedProbe is Probe {
   }
 }
 
+type Message = countdown(Int) | still_charged(F64) | safe(F64)
+type FakePanel { shown: List<Message> = [] }
+
+FakePanel is Panel {
+  fn show_countdown(edit self, ms_left: Int) { @shown.push(:countdown(ms_left)) }
+  fn show_still_charged(edit self, volts: F64) { @shown.push(:still_charged(volts)) }
+  fn show_safe(edit self, volts: F64) { @shown.push(:safe(volts)) }
+}
+
+with Panel = FakePanel {}
+
 fn script(take readings: List<F64>) -> ScriptedProbe {
   sim.set_max_delay(0ms)
   ScriptedProbe { readings, start: Clock.monotonic() }
@@ -117,6 +128,21 @@ test "each high reading extends the wait by its own decay time"
   expect Probe.read_at_ms == [9211, 9211 + 1387, 9211 + 1387 + 10_597, 9211 + 1387 + 10_597 + 1]
 }
 
+test "the operator sees each countdown, each high reading, and the one that cleared the cable"
+    with Probe = script([82.4360635350064, 48.5]) {
+  _ = wait_until_safe(station, 200.0)
+  expect Panel.shown == [
+    :countdown(2773),
+    :countdown(2000),
+    :countdown(1000),
+    :countdown(0),
+    :still_charged(82.4360635350064),
+    :countdown(1000),
+    :countdown(0),
+    :safe(48.5),
+  ]
+}
+
 test "the last voltage may be above the probe's range" with Probe = script([1.0]) {
   expect wait_until_safe(station, 50_000.0) == 1.0
   expect Probe.read_at_ms == [13_816]
@@ -140,6 +166,7 @@ test "a fault ends the call, though the next reading would be low" with Probe = 
 
   expect found == fault
   expect Probe.read.calls.size == 2
+  expect Panel.show_safe never called
 }
 
 test "a sleep that's cut short doesn't lead to a reading" with Probe = script([1.0]) {
@@ -178,6 +205,7 @@ test "whatever fails, and however wrong the setup's RC is, a charged cable isn't
         false
       }
     )
+    expect Panel.show_safe.calls.size == if is_cleared { 1 } else { 0 }
     if is_cleared { expect cable.volts() < 50.0 }
   }
 }
