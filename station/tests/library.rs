@@ -1,0 +1,269 @@
+//! Calls the built library as a station would, on the real clock.
+use std::cell::RefCell;
+use std::future::{pending, poll_fn, Future};
+use std::pin::pin;
+use std::task::Poll;
+use std::thread;
+use std::time::{Duration, Instant};
+use stet_discharge::stet::{block_on, BoxError, Error, ErrorKind};
+use stet_discharge::{wait_ms, wait_until_safe, Fault, Panel, Probe, ProbeRead, Setup};
+
+// RC is 10 ms, so 5000 V needs 47 ms, and 500 V needs 24 ms.
+const SETUP: Setup = Setup {
+    capacitance_farads: 1e-8,
+    bleed_ohms: 1e6,
+    safe_volts: 50.0,
+    probe_max_volts: 1000.0,
+};
+
+/// Gives its answers in turn, and then never answers again.
+struct ScriptedProbe {
+    answers: Vec<ProbeRead>,
+    read_at: RefCell<Vec<Instant>>,
+}
+
+impl ScriptedProbe {
+    fn new(answers: impl IntoIterator<Item = ProbeRead>) -> Self {
+        Self {
+            answers: answers.into_iter().collect(),
+            read_at: RefCell::default(),
+        }
+    }
+
+    fn reading(volts: &[f64]) -> Self {
+        Self::new(volts.iter().copied().map(ProbeRead::Volts))
+    }
+
+    fn reads(&self) -> usize {
+        self.read_at.borrow().len()
+    }
+}
+
+impl Probe for ScriptedProbe {
+    async fn read(&self, _max_volts: f64) -> Result<ProbeRead, BoxError> {
+        let answer = self.answers.get(self.reads());
+        self.read_at.borrow_mut().push(Instant::now());
+        match answer {
+            Some(answer) => Ok(answer.clone()),
+            None => pending().await,
+        }
+    }
+}
+
+#[derive(Default)]
+struct RecordingPanel {
+    countdown: Vec<i64>,
+    still_charged: Vec<f64>,
+    safe: Vec<f64>,
+}
+
+impl Panel for RecordingPanel {
+    fn show_countdown(&mut self, ms_left: i64) -> Result<(), BoxError> {
+        self.countdown.push(ms_left);
+        Ok(())
+    }
+
+    fn show_still_charged(&mut self, volts: f64) -> Result<(), BoxError> {
+        self.still_charged.push(volts);
+        Ok(())
+    }
+
+    fn show_safe(&mut self, volts: f64) -> Result<(), BoxError> {
+        self.safe.push(volts);
+        Ok(())
+    }
+}
+
+type Outcome = Result<f64, Error<Fault>>;
+
+fn run(setup: &Setup, last_volts: f64, probe: &impl Probe) -> (Outcome, RecordingPanel) {
+    let mut panel = RecordingPanel::default();
+    let outcome = block_on(wait_until_safe(setup, last_volts, &mut panel, probe));
+    (outcome, panel)
+}
+
+#[test]
+fn each_reading_comes_after_its_whole_wait() {
+    let probe = ScriptedProbe::reading(&[500.0, 49.0]);
+    let start = Instant::now();
+    let (outcome, panel) = run(&SETUP, 5000.0, &probe);
+
+    assert_eq!(outcome.unwrap(), 49.0);
+    assert_eq!(panel.countdown, [47, 0, 24, 0]);
+    assert_eq!(panel.still_charged, [500.0]);
+    assert_eq!(panel.safe, [49.0]);
+    let read_at = probe.read_at.borrow();
+    assert!(read_at[0] - start >= Duration::from_millis(47));
+    assert!(read_at[1] - read_at[0] >= Duration::from_millis(24));
+}
+
+#[test]
+fn an_impossible_reading_is_a_fault() {
+    let just_over_range = f64::from_bits(SETUP.probe_max_volts.to_bits() + 1);
+    let infinity = f64::INFINITY;
+    for bad in [
+        -1.0,
+        -5e-324,
+        f64::NAN,
+        infinity,
+        -infinity,
+        just_over_range,
+    ] {
+        for readings in [&[bad, 1.0][..], &[60.0, bad, 1.0]] {
+            let probe = ScriptedProbe::reading(readings);
+            let (outcome, panel) = run(&SETUP, 0.0, &probe);
+            assert_eq!(
+                outcome.unwrap_err().failed(),
+                Some(Fault::BadReading),
+                "{bad}"
+            );
+            assert_eq!(probe.reads(), readings.len() - 1);
+            assert!(panel.safe.is_empty());
+        }
+    }
+}
+
+#[test]
+fn the_ends_of_the_range_are_valid_readings() {
+    for zero in [0.0, -0.0] {
+        let (outcome, panel) = run(&SETUP, 0.0, &ScriptedProbe::reading(&[1000.0, zero]));
+        assert_eq!(outcome.unwrap(), 0.0);
+        assert_eq!(panel.still_charged, [1000.0]);
+    }
+}
+
+#[test]
+fn a_probe_can_say_why_it_failed() {
+    let probe = ScriptedProbe::new([ProbeRead::Failed("no contact".into())]);
+    let (outcome, panel) = run(&SETUP, 0.0, &probe);
+    let fault = outcome.unwrap_err().failed().unwrap();
+    assert_eq!(fault.to_string(), "the probe failed: no contact");
+    assert!(panel.safe.is_empty());
+}
+
+#[test]
+fn an_error_in_the_probes_driver_ends_the_call() {
+    struct Unplugged;
+    impl Probe for Unplugged {
+        async fn read(&self, _max_volts: f64) -> Result<ProbeRead, BoxError> {
+            Err("unplugged".into())
+        }
+    }
+
+    let (outcome, panel) = run(&SETUP, 0.0, &Unplugged);
+    let Err(Error::Call(error)) = outcome else {
+        panic!("{outcome:?}")
+    };
+    assert_eq!(error.cause.unwrap().to_string(), "unplugged");
+    assert!(panel.safe.is_empty());
+}
+
+#[test]
+fn bad_arguments_are_refused_before_anything_runs() {
+    let mut cases = vec![(
+        Setup {
+            safe_volts: 1000.1,
+            ..SETUP
+        },
+        0.0,
+    )];
+    for bad in [-1.0, f64::NAN, f64::INFINITY] {
+        cases.push((SETUP, bad));
+    }
+    for bad in [0.0, -1.0, f64::NAN, f64::INFINITY] {
+        cases.push((
+            Setup {
+                capacitance_farads: bad,
+                ..SETUP
+            },
+            0.0,
+        ));
+        cases.push((
+            Setup {
+                bleed_ohms: bad,
+                ..SETUP
+            },
+            0.0,
+        ));
+        cases.push((
+            Setup {
+                safe_volts: bad,
+                ..SETUP
+            },
+            0.0,
+        ));
+        cases.push((
+            Setup {
+                probe_max_volts: bad,
+                ..SETUP
+            },
+            0.0,
+        ));
+    }
+
+    let is_refusal =
+        |error| matches!(error, Error::Call(e) if e.kind == ErrorKind::InvalidArgument);
+    for (setup, volts) in cases {
+        let probe = ScriptedProbe::reading(&[1.0]);
+        let (outcome, panel) = run(&setup, volts, &probe);
+        assert!(is_refusal(outcome.unwrap_err()), "{setup:?} {volts}");
+        assert!(
+            is_refusal(wait_ms(&setup, volts).unwrap_err()),
+            "{setup:?} {volts}"
+        );
+        assert!(probe.reads() == 0 && panel.countdown.is_empty());
+    }
+}
+
+#[test]
+fn the_most_extreme_numbers_give_an_exact_wait_or_a_fault() {
+    let wait = |capacitance_farads, bleed_ohms| {
+        let setup = Setup {
+            capacitance_farads,
+            bleed_ohms,
+            safe_volts: 5e-324,
+            ..SETUP
+        };
+        wait_ms(&setup, f64::MAX).map_err(Error::failed)
+    };
+    assert_eq!(wait(5e-324, 5e-324), Ok(1));
+    assert_eq!(wait(1.0, 1.0), Ok(1_454_223));
+    assert_eq!(wait(f64::MAX, f64::MAX), Err(Some(Fault::WaitTooLong)));
+}
+
+#[test]
+fn the_station_can_give_up_on_a_long_wait_or_a_silent_probe() {
+    let slow = Setup {
+        capacitance_farads: 1.0,
+        ..SETUP
+    };
+    for (last_volts, reads) in [(5000.0, 0), (0.0, 1)] {
+        let probe = ScriptedProbe::reading(&[]);
+        let mut panel = RecordingPanel::default();
+        block_on(async {
+            let mut call = pin!(wait_until_safe(&slow, last_volts, &mut panel, &probe));
+            poll_fn(|context| {
+                assert!(call.as_mut().poll(context).is_pending());
+                Poll::Ready(())
+            })
+            .await
+        });
+        assert_eq!(probe.reads(), reads);
+        assert!(panel.safe.is_empty());
+    }
+}
+
+#[test]
+fn cables_that_wait_at_the_same_time_keep_their_own_readings() {
+    thread::scope(|scope| {
+        for volts in (0..16).map(f64::from) {
+            scope.spawn(move || {
+                let probe = ScriptedProbe::reading(&[500.0 + volts, volts]);
+                let (outcome, panel) = run(&SETUP, 5000.0, &probe);
+                assert_eq!(outcome.unwrap(), volts);
+                assert_eq!(panel.still_charged, [500.0 + volts]);
+                assert_eq!(panel.safe, [volts]);
+            });
+        }
+    });
+}
