@@ -2,6 +2,10 @@
 
 import ./decay
 
+// The claims on `wait_until_safe` are enough, since nothing else can clear a cable.
+claim never uses Probe.read except [wait_until_safe]
+claim never uses Panel.show_safe except [wait_until_safe]
+
 // A finite number above zero.
 pub type Positive = F64 where it.is_finite() and it > 0.0, "must be finite and above zero"
 
@@ -67,6 +71,9 @@ Fault is Shown {
 // Returns how many whole milliseconds the cable needs to fall from `volts` to below the safe
 // voltage. That's only a prediction, and doesn't show that a cable is safe.
 export fn wait_ms(setup: Setup, volts: Volts) -> Int fails Fault {
+  claim (succeeds and result == 0) == (volts < setup.safe_volts)
+  claim if succeeds { result >= 0 }
+
   if volts < setup.safe_volts { return 0 }
 
   // Any time at all takes it below the threshold, however slow the decay.
@@ -80,8 +87,57 @@ export fn wait_ms(setup: Setup, volts: Volts) -> Int fails Fault {
 // each reading until one is below the safe voltage, and returns that reading. After any error,
 // treat the cable as charged.
 export fn wait_until_safe(setup: Setup, last_volts: Volts) waits -> Volts fails Fault {
+  // Only a valid reading below the threshold clears the cable, and it's the one that is shown.
+  claim before Panel.show_safe(shown) {
+    last Probe.read returned :volts(volts) and volts == shown and 0.0 <= shown < setup.safe_volts
+  }
+
+  claim if succeeds {
+    last Probe.read returned :volts(volts) and volts == result and Panel.show_safe(result) called
+  }
+
+  claim if fails { Panel.show_safe never called }
+
+  // The first such reading does clear it.
+  claim succeeds == any Probe.read returned :volts(volts) { volts < setup.safe_volts }
+
+  // A probe that's stuck at the top of its range clears nothing.
+  claim before Panel.show_safe(shown) { shown < setup.probe_max_volts }
+
+  // It goes on to another reading only if all so far were valid and too high.
+  claim before Probe.read(max_volts) {
+    max_volts == setup.probe_max_volts
+      and every Probe.read returned answer {
+        answer is :volts(volts) and setup.safe_volts <= volts <= setup.probe_max_volts
+      }
+  }
+
+  claim if Probe.read returned :malformed { fails :bad_reading }
+
+  // Each reading follows a whole countdown of its own, for the latest voltage that was known.
+  claim before Probe.read {
+    count_down.calls.size == Probe.read.calls.size + 1 and last count_down returned _
+  }
+
+  claim before count_down(ms) {
+    last wait_ms(used, from) returned wait
+      and ms == wait
+      and identical(used, setup)
+      and if Probe.read called {
+        last Probe.read returned :volts(volts) and from == volts
+      } else {
+        from == last_volts
+      }
+  }
+
   var volts = last_volts
   loop {
+    invariant if Probe.read called {
+      last Probe.read returned :volts(reading) and volts == reading
+    } else {
+      volts == last_volts
+    }
+
     count_down(wait_ms(setup, volts))
     volts = read_probe(setup.probe_max_volts)
     if volts < setup.safe_volts {
@@ -96,9 +152,22 @@ export fn wait_until_safe(setup: Setup, last_volts: Volts) waits -> Volts fails 
 const tick_ms = 1000
 
 fn count_down(ms: Int) {
+  require ms >= 0
+
+  claim if succeeds {
+    Timer.sleep.calls.sum(call => call.args.time.micros()) == ms * 1000
+  }
+
+  claim if succeeds {
+    every Timer.sleep returned end { end is :woke }
+  }
+
   var ms_left = ms
   Panel.show_countdown(ms_left)
   while ms_left > 0 {
+    invariant ms_left >= 0
+    invariant Timer.sleep.calls.sum(call => call.args.time.micros()) == (ms - ms_left) * 1000
+
     // The odd part of a second goes first, so that the later ticks are on whole seconds.
     step = (ms_left - 1) % tick_ms + 1
     if Timer.sleep(Duration.from_ms(step)) is not :woke { fail Fault.interrupted }
