@@ -5,7 +5,7 @@
 // wait. In t ms the voltage falls by a factor of e^x, where x = t / RC. That's at least
 // (1 + x / n)^n for any n, so a wait is long enough once this is more than start / threshold.
 
-import big { Nat }
+import big { Nat, power }
 
 // n is 2 to this power. With `fraction_bits`, it keeps the estimate within 2^-50 ms of the exact
 // time, for any wait that fits in an Int.
@@ -15,60 +15,148 @@ const fraction_bits = 320
 // Every finite F64 is a whole multiple of 2^-1074, which this module calls a unit.
 const unit_bits = 1074
 
-// Returns the exact size of a finite number, in units.
+// The exact size of a finite number, in units, as IEEE 754 defines it.
+spec fn units(x: F64) -> Int {
+  exponent = Int(x.bits()) / power(2, 52) % 2048
+  fraction = Int(x.bits()) % power(2, 52)
+  if exponent == 0 { fraction } else { (power(2, 52) + fraction) * power(2, exponent - 1) }
+}
+
+// base^(2^times).
+spec fn squared(base: Int, times: Int) -> Int {
+  opaque
+
+  if times <= 0 { base } else { squared(base, times - 1) * squared(base, times - 1) }
+}
+
+// start / threshold < (1 + x / n)^n, where x = ms / RC, with the fractions multiplied out.
+pub spec fn is_long_enough(ms: Int, farads: F64, ohms: F64, start: F64, threshold: F64) -> Bool {
+  n_time_constants = units(farads) * units(ohms) * 1000 * power(2, 128)
+  elapsed = ms * power(2, 1074 + 1074)
+  units(start) * squared(n_time_constants, 128)
+    < units(threshold) * squared(n_time_constants + elapsed, 128)
+}
+
+// Returns the first whole millisecond at which the voltage is sure to be below the threshold, or
+// none if that doesn't fit in an Int. The numbers have to be finite and above zero, and `start` has
+// to be above `threshold`.
+pub fn time_ms(farads: F64, ohms: F64, start: F64, threshold: F64) -> Int? {
+  claim if result is some(ms) {
+    ms > 0 and is_long_enough(ms, farads, ohms, start, threshold)
+  }
+
+  curve = Curve {
+    time_constant: to_units(farads).mul(to_units(ohms)).mul(Nat.from_u64(1000)),
+    start: to_units(start),
+    threshold: to_units(threshold),
+  }
+
+  var too_short = 0, enough = Int.max_value()
+  if not curve.is_below_after(enough) { return none }
+
+  while enough - too_short > 1 {
+    invariant 0 <= too_short < enough and is_long_enough(enough, farads, ohms, start, threshold)
+
+    middle = too_short + (enough - too_short) / 2
+    if curve.is_below_after(middle) { enough = middle } else { too_short = middle }
+  }
+
+  enough
+}
+
 fn to_units(x: F64) -> Nat {
+  claim result.value() == units(x)
+
   exponent = Int((x.bits() >> 52) & 0x7ff)
   fraction = x.bits() % (1 << 52)
   if exponent == 0 { return Nat.from_u64(fraction) }
   Nat.from_u64(fraction + (1 << 52)).shl(exponent - 1)
 }
 
-// One cable's fall from a starting voltage to a threshold.
-pub type Curve {
-  // RC in milliseconds, times 2^(2 * unit_bits).
-  time_constant: Nat,
-  // start / threshold, rounded down to `fraction_bits` binary places.
-  ratio: Nat,
-}
-
-// The numbers have to be finite and above zero, and `start` has to be above `threshold`.
-pub fn Curve.new(farads: F64, ohms: F64, start: F64, threshold: F64) -> Curve {
-  Curve {
-    time_constant: to_units(farads).mul(to_units(ohms)).mul(Nat.from_u64(1000)),
-    ratio: divide(to_units(start).shl(fraction_bits), to_units(threshold)),
-  }
-}
-
-// Returns the first positive whole millisecond at which the voltage is sure to be below the
-// threshold, or none if that doesn't fit in an Int.
-pub fn Curve.time_to_threshold(self) -> Int? {
-  var too_short = 0, enough = Int.max_value()
-  if not @is_below_after(enough) { return none }
-
-  while enough - too_short > 1 {
-    middle = too_short + (enough - too_short) / 2
-    if @is_below_after(middle) { enough = middle } else { too_short = middle }
-  }
-
-  enough
-}
+// One cable's fall from a starting voltage to a threshold. The voltages are in units, and the time
+// constant is RC in milliseconds, times 2^(2 * unit_bits).
+type Curve { time_constant: Nat, start: Nat, threshold: Nat }
 
 fn Curve.is_below_after(self, ms: Int) -> Bool {
   require ms >= 0
 
-  elapsed = Nat.from_u64(u64(ms)).shl(2 * unit_bits)
-  one = Nat.from_u64(1).shl(fraction_bits)
-  var factor = one.add(divide(elapsed.mul(one), @time_constant.shl(squarings)))
-  for _ in 0..squarings {
-    // Squaring only makes the factor larger, and would soon make it too large to hold.
-    if factor.compare(@ratio) > 0 { return true }
-    factor = factor.mul(factor).shr(fraction_bits)
+  spec bottom = @time_constant.value() * power(2, squarings)
+  spec top = bottom + ms * power(2, 2 * unit_bits)
+
+  claim if result {
+    @start.value() * squared(bottom, squarings) < @threshold.value() * squared(top, squarings)
   }
 
-  factor.compare(@ratio) > 0
+  n_time_constants = @time_constant.shl(squarings)
+  elapsed = Nat.from_u64(u64(ms)).shl(2 * unit_bits)
+  needed = fixed_point(@start, @threshold)
+  var factor = fixed_point(n_time_constants.add(elapsed), n_time_constants)
+  spec one = power(2, fraction_bits)
+  prove squared(bottom, 0) == bottom and squared(top, 0) == top by {
+    unfold squared(bottom, 0)
+    unfold squared(top, 0)
+  }
+
+  for i in 0..squarings {
+    invariant 0 < squared(bottom, i) <= squared(top, i)
+    invariant factor.value() * squared(bottom, i) <= one * squared(top, i)
+
+    proof squaring_keeps_bound(factor.value(), one, squared(top, i), squared(bottom, i))
+    prove squared(bottom, i + 1) == squared(bottom, i) * squared(bottom, i) by {
+      unfold squared(bottom, i + 1)
+    }
+
+    prove squared(top, i + 1) == squared(top, i) * squared(top, i) by { unfold squared(top, i + 1) }
+
+    // Once the factor is large enough, more squaring would only make it too large to hold.
+    if factor.compare(needed) <= 0 { factor = factor.mul(factor).shr(fraction_bits) }
+  }
+
+  proof if factor.value() > needed.value() {
+    fractions_in_order(
+      @start.value(),
+      @threshold.value(),
+      factor.value(),
+      one,
+      squared(top, squarings),
+      squared(bottom, squarings),
+    )
+  }
+
+  factor.compare(needed) > 0
 }
 
-fn divide(dividend: Nat, divisor: Nat) -> Nat {
-  division = dividend.div_rem(divisor) else panic("a positive float is at least one unit")
+// Returns top / bottom, rounded down to `fraction_bits` binary places.
+fn fixed_point(top: Nat, bottom: Nat) -> Nat {
+  claim bottom.value() > 0
+  claim result.value() * bottom.value()
+    <= top.value() * power(2, fraction_bits)
+    < (result.value() + 1) * bottom.value()
+
+  division =
+    top.shl(fraction_bits).div_rem(bottom) else panic("a positive float is at least one unit")
   division.quotient
+}
+
+// If factor / one is at most top / bottom, then neither it nor its rounded square is more than the
+// square of top / bottom.
+proof fn squaring_keeps_bound(factor: Int, one: Int, top: Int, bottom: Int) {
+  require factor >= 0, one > 0, 0 < bottom <= top, factor * bottom <= one * top
+
+  claim 0 < bottom * bottom <= top * top
+  claim factor * (bottom * bottom) <= one * (top * top)
+  claim (factor * factor / one) * (bottom * bottom) <= one * (top * top)
+
+  rounded = factor * factor / one
+  mul_monotonic(rounded * one, factor * factor, bottom * bottom)
+  mul_monotonic(factor * bottom, one * top, factor * bottom)
+  mul_monotonic(factor * bottom, one * top, one * top)
+  prove one * (rounded * (bottom * bottom)) <= one * (one * (top * top))
+}
+
+// If a / b < c / d <= e / f, then a / b < e / f.
+proof fn fractions_in_order(a: Int, b: Int, c: Int, d: Int, e: Int, f: Int) {
+  require b > 0, d > 0, f > 0, a * d < c * b, c * f <= d * e
+
+  claim a * f < b * e
 }

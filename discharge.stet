@@ -73,14 +73,19 @@ Fault is Shown {
 export fn wait_ms(setup: Setup, volts: Volts) -> Int fails Fault {
   claim (succeeds and result == 0) == (volts < setup.safe_volts)
   claim if succeeds { result >= 0 }
+  claim if succeeds and volts > setup.safe_volts {
+    decay.is_long_enough(
+      result, setup.capacitance_farads, setup.bleed_ohms, volts, setup.safe_volts,
+    )
+  }
 
   if volts < setup.safe_volts { return 0 }
 
   // Any time at all takes it below the threshold, however slow the decay.
   if volts == setup.safe_volts { return 1 }
 
-  curve = decay.Curve.new(setup.capacitance_farads, setup.bleed_ohms, volts, setup.safe_volts)
-  curve.time_to_threshold() else fail :wait_too_long
+  wait = decay.time_ms(setup.capacitance_farads, setup.bleed_ohms, volts, setup.safe_volts)
+  wait else fail :wait_too_long
 }
 
 // Sleeps for as long as `last_volts` needs to decay, and then reads the probe. It repeats that from
