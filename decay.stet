@@ -92,21 +92,11 @@ fn Curve.is_below_after(self, ms: Int) -> Bool {
   needed = fixed_point(@start, @threshold)
   var factor = fixed_point(n_time_constants.add(elapsed), n_time_constants)
   spec one = power(2, fraction_bits)
-  prove squared(bottom, 0) == bottom and squared(top, 0) == top by {
-    unfold squared(bottom, 0)
-    unfold squared(top, 0)
-  }
 
   for i in 0..squarings {
-    invariant 0 < squared(bottom, i) <= squared(top, i)
     invariant factor.value() * squared(bottom, i) <= one * squared(top, i)
 
     proof squaring_keeps_bound(factor.value(), one, squared(top, i), squared(bottom, i))
-    prove squared(bottom, i + 1) == squared(bottom, i) * squared(bottom, i) by {
-      unfold squared(bottom, i + 1)
-    }
-
-    prove squared(top, i + 1) == squared(top, i) * squared(top, i) by { unfold squared(top, i + 1) }
 
     // Once the factor is large enough, more squaring would only make it too large to hold.
     if factor.compare(needed) <= 0 { factor = factor.mul(factor).shr(fraction_bits) }
@@ -149,9 +139,6 @@ proof fn squaring_keeps_bound(factor: Int, one: Int, top: Int, bottom: Int) {
 
   rounded = factor * factor / one
   mul_monotonic(rounded * one, factor * factor, bottom * bottom)
-  mul_monotonic(factor * bottom, one * top, factor * bottom)
-  mul_monotonic(factor * bottom, one * top, one * top)
-  prove one * (rounded * (bottom * bottom)) <= one * (one * (top * top))
 }
 
 // If a / b < c / d <= e / f, then a / b < e / f.

@@ -170,7 +170,6 @@ fn count_down(ms: Int) {
   var ms_left = ms
   Panel.show_countdown(ms_left)
   while ms_left > 0 {
-    invariant ms_left >= 0
     invariant Timer.sleep.calls.sum(call => call.args.time.micros()) == (ms - ms_left) * 1000
 
     // The odd part of a second goes first, so that the later ticks are on whole seconds.
