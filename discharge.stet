@@ -6,6 +6,10 @@ import ./decay
 claim never uses Probe.read except [wait_until_safe]
 claim never uses Panel.show_safe except [wait_until_safe]
 
+// So are those on `count_down`, since nothing else shows a countdown or sleeps.
+claim never uses Panel.show_countdown except [count_down]
+claim never uses Timer.sleep except [count_down]
+
 // A finite number above zero.
 pub type Positive = F64 where it.is_finite() and it > 0.0, "must be finite and above zero"
 
@@ -156,21 +160,37 @@ export fn wait_until_safe(setup: Setup, last_volts: Volts) waits -> Volts fails 
 
 const tick_ms = 1000
 
+spec fn slept_micros() -> Int { Timer.sleep.calls.sum(call => call.args.time.micros()) }
+
+spec fn is_sleep_cut_short() -> Bool {
+  any Timer.sleep returned end { end is not :woke }
+}
+
 fn count_down(ms: Int) {
   require ms >= 0
 
-  claim if succeeds {
-    Timer.sleep.calls.sum(call => call.args.time.micros()) == ms * 1000
+  claim if succeeds { slept_micros() == ms * 1000 and not is_sleep_cut_short() }
+
+  // The operator is shown exactly the time that's still to be slept, so 0 only once it's all over.
+  claim before Panel.show_countdown(shown) {
+    shown * 1000 == ms * 1000 - slept_micros() and not is_sleep_cut_short()
   }
 
-  claim if succeeds {
-    every Timer.sleep returned end { end is :woke }
+  // It's shown at the start and after each sleep, and each sleep runs to the next whole second.
+  claim before Panel.show_countdown { Panel.show_countdown.calls.size == Timer.sleep.calls.size }
+  claim before Timer.sleep(time) {
+    Panel.show_countdown.calls.size == Timer.sleep.calls.size + 1
+      and 0s < time <= 1s
+      and (ms * 1000 - slept_micros() - time.micros()) % 1_000_000 == 0
   }
+
+  claim if succeeds { Panel.show_countdown(0) called }
 
   var ms_left = ms
   Panel.show_countdown(ms_left)
   while ms_left > 0 {
-    invariant Timer.sleep.calls.sum(call => call.args.time.micros()) == (ms - ms_left) * 1000
+    invariant slept_micros() == (ms - ms_left) * 1000
+    invariant Panel.show_countdown(ms_left) called
 
     // The odd part of a second goes first, so that the later ticks are on whole seconds.
     step = (ms_left - 1) % tick_ms + 1

@@ -143,6 +143,33 @@ test "the operator sees each countdown, each high reading, and the one that clea
   ]
 }
 
+// A display that notes when it showed each countdown.
+type TimedPanel { start: MonotonicTime, ticks: List<Tick> = [] }
+data Tick { at_ms: Int, ms_left: Int }
+
+TimedPanel is Panel {
+  fn show_countdown(edit self, ms_left: Int) {
+    @ticks.push(Tick { at_ms: (Clock.monotonic() - @start).ms(), ms_left })
+  }
+
+  fn show_still_charged(edit self, _volts: F64) {}
+  fn show_safe(edit self, _volts: F64) {}
+}
+
+test "a countdown of minutes or hours shows the true time left, on every second"
+    with Probe = script([1.0]), Panel = TimedPanel { start: Clock.monotonic() } {
+  (farads, wait) = each((2e-5, 92_104), (2e-4, 921_035), (2e-3, 9_210_341))
+  _ = wait_until_safe(Setup { ..station, capacitance_farads: farads }, 5000.0)
+
+  var wanted: List<Tick> = [Tick { at_ms: 0, ms_left: wait }]
+  for seconds in reverse 0..=wait / 1000 {
+    wanted.push(Tick { at_ms: wait - seconds * 1000, ms_left: seconds * 1000 })
+  }
+
+  expect Panel.ticks == wanted
+  expect Probe.read_at_ms == [wait]
+}
+
 test "the last voltage may be above the probe's range" with Probe = script([1.0]) {
   expect wait_until_safe(station, 50_000.0) == 1.0
   expect Probe.read_at_ms == [13_816]
