@@ -175,6 +175,12 @@ test "the last voltage may be above the probe's range" with Probe = script([1.0]
   expect Probe.read_at_ms == [13_816]
 }
 
+test "a reading of 20 kV on a 40 kV probe extends the wait"
+    with Probe = script([20_000.0, 40_000.0, 1.0]) {
+  expect wait_until_safe(Setup { ..station, probe_max_volts: 40_000.0 }, 0.0) == 1.0
+  expect Probe.read_at_ms == [0, 11_983, 11_983 + 13_370]
+}
+
 test "a fault ends the call, though the next reading would be low" with Probe = script([1.0]) {
   (answer, fault) = each(
     (Probe.read.malformed, Fault.bad_reading),

@@ -133,6 +133,30 @@ fn the_ends_of_the_range_are_valid_readings() {
 }
 
 #[test]
+fn a_probe_of_any_range_is_believed_up_to_that_range_and_no_further() {
+    for range in [0.5, 600.0, 40_000.0, 1e6, 1e39, f64::MAX] {
+        // RC is so small that each wait is 1 ms.
+        let setup = Setup {
+            capacitance_farads: 1e-15,
+            safe_volts: range / 4.0,
+            probe_max_volts: range,
+            ..SETUP
+        };
+        let probe = ScriptedProbe::reading(&[range, range / 2.0, range / 8.0]);
+        let (outcome, panel) = run(&setup, 0.0, &probe);
+        assert_eq!(outcome.unwrap(), range / 8.0);
+        assert_eq!(panel.still_charged, [range, range / 2.0]);
+        assert_eq!(panel.safe, [range / 8.0]);
+
+        let just_over_range = f64::from_bits(range.to_bits() + 1);
+        let probe = ScriptedProbe::reading(&[just_over_range, 0.0]);
+        let (outcome, panel) = run(&setup, 0.0, &probe);
+        assert_eq!(outcome.unwrap_err().failed(), Some(Fault::BadReading));
+        assert!(panel.still_charged.is_empty() && panel.safe.is_empty());
+    }
+}
+
+#[test]
 fn a_probe_can_say_why_it_failed() {
     let probe = ScriptedProbe::new([ProbeRead::Failed("no contact".into())]);
     let (outcome, panel) = run(&SETUP, 0.0, &probe);

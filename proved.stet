@@ -1,0 +1,35 @@
+// Proves that the checks on what comes in from Rust let every valid value through. The claims in
+// discharge.stet can't say that, since they only see the values that got in. This file isn't built.
+
+import ./discharge { Positive, Probe, Setup, Volts }
+
+// A probe that reports its voltage whenever SPEC.md allows that reading.
+type SteadyProbe { volts: F64 }
+
+SteadyProbe is Probe {
+  fn read(self, max_volts: F64) -> Probe.read {
+    if @volts.is_finite() and 0.0 <= @volts <= max_volts { return :volts(@volts) }
+    :failed("not a valid reading")
+  }
+}
+
+// An answer that breaks the `guarded claim` on `Probe.read` is a fault if it's from Rust, and a
+// panic if it's from Stet. So this shows that no valid reading is rejected, on any range.
+pub fn read_any_valid_voltage(volts: F64, max_volts: Positive) {
+  claim never panics
+
+  with Probe = SteadyProbe { volts } { _ = Probe.read(max_volts) }
+}
+
+pub proof fn only_impossible_numbers_are_refused(x: F64) {
+  claim (Positive.of(x) is not none) == (0.0 < x <= F64.max_value())
+  claim (Volts.of(x) is not none) == (0.0 <= x <= F64.max_value())
+}
+
+// Building a Setup that breaks its `where` would panic.
+pub fn build_any_valid_setup(farads: Positive, ohms: Positive, safe: Positive, top: Positive) {
+  claim never panics
+
+  if safe > top { return }
+  _ = Setup { capacitance_farads: farads, bleed_ohms: ohms, safe_volts: safe, probe_max_volts: top }
+}
