@@ -4,6 +4,7 @@
 - **What if the voltage never falls,** as with a broken bleed resistor? SPEC.md gives no limit, so the wait is extended for as long as the readings stay high, and the operator sees each one. It's for the station to give up, by dropping the call. The same goes for a probe that never answers.
 - **What's the wait at exactly the threshold?** That voltage isn't below the threshold, so it isn't safe. The wait is 1 ms, the first whole millisecond at which it would be.
 - **Does the probe's range apply to the last measured voltage?** It doesn't here, since the test's own meter may read far higher than the probe. That voltage only has to be finite and not negative.
+- **Should a broken display stop the wait?** SPEC.md doesn't say. It does here, even at the last message, since the operator has to see the reading that cleared the cable.
 
 ## Rules that must always hold
 1. A cable is only declared safe after a probe reading below the threshold, and the operator is shown that very reading.
@@ -12,6 +13,9 @@
 4. The probe isn't read until the whole wait has been slept. A reading that's still too high extends the wait, by the time that this reading needs.
 5. A reading that's negative, not finite or above the probe's range is a fault. It ends the call, and the cable isn't declared safe.
 6. A probe that's stuck at the top of its range never clears a cable.
+7. Every reading from zero to the top of the probe's range is accepted, however high that is.
+8. The countdown shows the true time until the next reading, as a wait begins and on each whole second.
+9. An error from the display or the probe's driver ends the call. Nothing more is shown or read, and no reading is returned.
 
 ## Other rules
 - Capacitance, resistance, the threshold and the probe's range have to be finite and above zero. A zero is refused, since it's likely to be a setting that nobody filled in.

@@ -37,7 +37,8 @@ pub port Probe {
     guarded claim if result is :volts(volts) { volts.is_finite() and 0.0 <= volts <= max_volts }
 }
 
-// What the operator sees. The wait doesn't run on during these calls, so keep them quick.
+// What the operator sees. The wait doesn't run on during these calls, so keep them quick. An error
+// from any of them ends `wait_until_safe` at once, and comes back as the cause of its error.
 pub port Panel {
   // Shows the time until the next reading. It's called as a wait begins, and then each time that a
   // whole number of seconds is left, down to 0.

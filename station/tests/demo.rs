@@ -1,4 +1,6 @@
 //! Runs the demo station.
+use std::net::Shutdown;
+use std::os::{fd::OwnedFd, unix::net::UnixStream};
 use std::process::{Command, Output};
 
 fn station(volts: &str) -> Output {
@@ -21,6 +23,19 @@ fn it_counts_down_and_ends_with_the_reading_that_cleared_the_cable() {
     assert!(earlier.iter().all(|line| line.starts_with("DO NOT UNPLUG")));
     let reading = last.strip_prefix("SAFE: the probe reads ").unwrap();
     assert!(reading.trim_end_matches(" V").parse::<f64>().unwrap() < 50.0);
+}
+
+#[test]
+fn a_display_that_cant_be_written_to_clears_nothing() {
+    let (display, other_end) = UnixStream::pair().unwrap();
+    other_end.shutdown(Shutdown::Both).unwrap();
+    let output = Command::new(env!("CARGO_BIN_EXE_station"))
+        .arg("10")
+        .stdout(OwnedFd::from(display))
+        .output()
+        .unwrap();
+    assert_eq!(output.status.code(), Some(1));
+    assert!(output.stderr.starts_with(b"DO NOT UNPLUG"));
 }
 
 #[test]

@@ -1,6 +1,7 @@
 //! Calls the built library as a station would, on the real clock.
 use std::cell::RefCell;
 use std::future::{pending, poll_fn, Future};
+use std::panic::{catch_unwind, AssertUnwindSafe};
 use std::pin::pin;
 use std::task::Poll;
 use std::thread;
@@ -178,8 +179,104 @@ fn an_error_in_the_probes_driver_ends_the_call() {
     let Err(Error::Call(error)) = outcome else {
         panic!("{outcome:?}")
     };
+    assert_eq!(error.kind, ErrorKind::Aborted);
     assert_eq!(error.cause.unwrap().to_string(), "unplugged");
     assert!(panel.safe.is_empty());
+}
+
+#[derive(Clone, Copy, Debug, PartialEq)]
+enum Message {
+    Countdown(i64),
+    StillCharged(f64),
+    Safe(f64),
+}
+
+/// Notes each message that it's given, and breaks on just the one at `breaks_at`.
+struct BrokenPanel {
+    breaks_at: usize,
+    breakage: fn() -> Result<(), BoxError>,
+    given: Vec<Message>,
+}
+
+impl BrokenPanel {
+    fn new(breaks_at: usize, breakage: fn() -> Result<(), BoxError>) -> Self {
+        Self {
+            breaks_at,
+            breakage,
+            given: Vec::new(),
+        }
+    }
+
+    fn show(&mut self, message: Message) -> Result<(), BoxError> {
+        self.given.push(message);
+        if self.given.len() == self.breaks_at + 1 {
+            (self.breakage)()?;
+        }
+        Ok(())
+    }
+}
+
+impl Panel for BrokenPanel {
+    fn show_countdown(&mut self, ms_left: i64) -> Result<(), BoxError> {
+        self.show(Message::Countdown(ms_left))
+    }
+
+    fn show_still_charged(&mut self, volts: f64) -> Result<(), BoxError> {
+        self.show(Message::StillCharged(volts))
+    }
+
+    fn show_safe(&mut self, volts: f64) -> Result<(), BoxError> {
+        self.show(Message::Safe(volts))
+    }
+}
+
+// This voltage needs 1014 ms, so its countdown has a tick in the middle.
+const OVER_A_SECOND_VOLTS: f64 = 5e45;
+
+#[test]
+fn an_error_from_the_panel_ends_the_call_at_that_message() {
+    // Each message of a whole run, and how many readings have been taken by then.
+    let steps = [
+        (Message::Countdown(1014), 0),
+        (Message::Countdown(1000), 0),
+        (Message::Countdown(0), 0),
+        (Message::StillCharged(500.0), 1),
+        (Message::Countdown(24), 1),
+        (Message::Countdown(0), 1),
+        (Message::Safe(49.0), 2),
+    ];
+    let messages = steps.map(|(message, _)| message);
+
+    for (at, (_, reads)) in steps.into_iter().enumerate() {
+        let probe = ScriptedProbe::reading(&[500.0, 49.0]);
+        let mut panel = BrokenPanel::new(at, || Err("no display".into()));
+        let call = wait_until_safe(&SETUP, OVER_A_SECOND_VOLTS, &mut panel, &probe);
+
+        let outcome = block_on(call);
+        let Err(Error::Call(error)) = outcome else {
+            panic!("message {at}: {outcome:?}")
+        };
+        assert_eq!(error.kind, ErrorKind::Aborted);
+        assert_eq!(error.cause.unwrap().to_string(), "no display");
+        assert_eq!(panel.given, messages[..=at]);
+        assert_eq!(probe.reads(), reads);
+    }
+}
+
+#[test]
+fn a_panic_in_the_panel_reaches_the_caller_and_the_next_call_starts_afresh() {
+    let probe = ScriptedProbe::reading(&[49.0]);
+    let mut panel = BrokenPanel::new(0, || panic!("no display"));
+    let panic = catch_unwind(AssertUnwindSafe(|| {
+        block_on(wait_until_safe(&SETUP, 5000.0, &mut panel, &probe))
+    }));
+    assert_eq!(panic.unwrap_err().downcast_ref(), Some(&"no display"));
+    assert_eq!(panel.given, [Message::Countdown(47)]);
+    assert_eq!(probe.reads(), 0);
+
+    let (outcome, panel) = run(&SETUP, 5000.0, &probe);
+    assert_eq!(outcome.unwrap(), 49.0);
+    assert_eq!(panel.countdown, [47, 0]);
 }
 
 #[test]
