@@ -77,7 +77,8 @@ Fault is Shown {
 // voltage. That's only a prediction, and doesn't show that a cable is safe.
 export fn wait_ms(setup: Setup, volts: Volts) -> Int fails Fault {
   claim (succeeds and result == 0) == (volts < setup.safe_volts)
-  claim if succeeds { result >= 0 }
+  claim if succeeds { result >= 0 } else { fails :wait_too_long }
+  claim if volts == setup.safe_volts { succeeds and result == 1 }
   claim if succeeds and volts > setup.safe_volts {
     decay.is_long_enough(
       result, setup.capacitance_farads, setup.bleed_ohms, volts, setup.safe_volts,
@@ -122,7 +123,16 @@ export fn wait_until_safe(setup: Setup, last_volts: Volts) waits -> Volts fails 
       }
   }
 
-  claim if Probe.read returned :malformed { fails :bad_reading }
+  // It only fails for a cause, and the fault names that cause.
+  claim (fails :bad_reading) == (Probe.read returned :malformed)
+  claim (fails :wait_too_long) == (wait_ms failed _)
+  claim (fails :probe_failed(_)) == (Probe.read returned :failed(_))
+  claim every Probe.read returned answer {
+    if answer is :failed(reason) { fails :probe_failed(reason) }
+  }
+
+  claim (fails :interrupted)
+    == (is_sleep_cut_short() or Probe.read returned :timed_out or Probe.read returned :canceled)
 
   // Each reading follows a whole countdown of its own, for the latest voltage that was known.
   claim before Probe.read {
@@ -170,7 +180,8 @@ spec fn is_sleep_cut_short() -> Bool {
 fn count_down(ms: Int) {
   require ms >= 0
 
-  claim if succeeds { slept_micros() == ms * 1000 and not is_sleep_cut_short() }
+  claim if succeeds { slept_micros() == ms * 1000 }
+  claim fails == is_sleep_cut_short()
 
   // The operator is shown exactly the time that's still to be slept, so 0 only once it's all over.
   claim before Panel.show_countdown(shown) {

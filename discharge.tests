@@ -202,6 +202,23 @@ test "a fault ends the call, though the next reading would be low" with Probe = 
   expect Panel.show_safe never called
 }
 
+test "a wait that's too long to count ends the call, with no countdown for it"
+    with Probe = script([5000.0]) {
+  last_volts = each(0.0, 5000.0)
+  slow = Setup { ..station, capacitance_farads: 1e12 }
+  expect wait_until_safe(slow, last_volts) fails :wait_too_long
+  expect Panel.shown == if last_volts == 0.0 { [:countdown(0), :still_charged(5000.0)] } else { [] }
+}
+
+fn message_for(fault: Fault) -> Text { "{fault}" }
+
+test message_for {
+  :bad_reading                => "the probe's reading was negative, not finite or above its range"
+  :probe_failed("no contact") => "the probe failed: no contact"
+  :interrupted                => "the wait was interrupted"
+  :wait_too_long              => "the wait is too long to count in milliseconds"
+}
+
 test "a sleep that's cut short doesn't lead to a reading" with Probe = script([1.0]) {
   expect tasks.limit_waits(9210ms, () => wait_until_safe(station, 5000.0)) fails :interrupted
   expect Probe.read never called
