@@ -4,7 +4,7 @@ import ./decay
 
 // The claims on `wait_until_safe` are enough, since nothing else can clear a cable.
 claim never uses Probe.read except [wait_until_safe]
-claim never uses Panel.show_safe except [wait_until_safe]
+claim never uses Panel except [wait_until_safe]
 
 // So are those on `count_down`, since nothing else shows a countdown or sleeps.
 claim never uses Panel.show_countdown except [count_down]
@@ -114,6 +114,24 @@ export fn wait_until_safe(setup: Setup, last_volts: Volts) waits -> Volts fails 
 
   // A probe that's stuck at the top of its range clears nothing.
   claim before Panel.show_safe(shown) { shown < setup.probe_max_volts }
+
+  // No countdown comes between the reading and the verdict, and nothing is shown after the verdict.
+  claim before Panel.show_safe { count_down.calls.size == Probe.read.calls.size }
+  claim after Panel.show_safe returned _ {
+    Panel.show_safe never called
+      and Panel.show_still_charged never called
+      and count_down never called
+  }
+
+  // Each reading that's too high is shown once, as it was read, before the next countdown.
+  claim before Panel.show_still_charged(shown) {
+    last Probe.read returned :volts(volts)
+      and volts == shown
+      and shown >= setup.safe_volts
+      and Panel.show_still_charged.calls.size == Probe.read.calls.size - 1
+  }
+
+  claim before count_down { Panel.show_still_charged.calls.size == Probe.read.calls.size }
 
   // It goes on to another reading only if all so far were valid and too high.
   claim before Probe.read(max_volts) {

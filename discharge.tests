@@ -170,6 +170,21 @@ test "a countdown of minutes or hours shows the true time left, on every second"
   expect Probe.read_at_ms == [wait]
 }
 
+// A display that takes 300 ms to show anything.
+type SlowPanel {}
+
+SlowPanel is Panel {
+  fn show_countdown(self, _ms_left: Int) { Sim.delay(300) }
+  fn show_still_charged(self, _volts: F64) { Sim.delay(300) }
+  fn show_safe(self, _volts: F64) { Sim.delay(300) }
+}
+
+test "the time that the display takes is added to the wait"
+    with Probe = script([1.0]), Panel = SlowPanel {} {
+  _ = wait_until_safe(station, 200.0)
+  expect Probe.read_at_ms == [2773 + 4 * 300]
+}
+
 test "the last voltage may be above the probe's range" with Probe = script([1.0]) {
   expect wait_until_safe(station, 50_000.0) == 1.0
   expect Probe.read_at_ms == [13_816]
