@@ -37,12 +37,25 @@ pub spec fn is_long_enough(ms: Int, farads: F64, ohms: F64, start: F64, threshol
     < units(threshold) * squared(n_time_constants + elapsed, 128)
 }
 
+// The converse, with room for rounding: (1 + x / n)^n * (1 - 2^-191) <= start / threshold.
+pub spec fn is_too_short(ms: Int, farads: F64, ohms: F64, start: F64, threshold: F64) -> Bool {
+  n_time_constants = units(farads) * units(ohms) * 1000 * power(2, 128)
+  elapsed = ms * power(2, 1074 + 1074)
+  units(threshold) * squared(n_time_constants + elapsed, 128) * (power(2, 191) - 1)
+    <= units(start) * squared(n_time_constants, 128) * power(2, 191)
+}
+
 // Returns the first whole millisecond at which the voltage is sure to be below the threshold, or
 // none if that doesn't fit in an Int. The numbers have to be finite and above zero, and `start` has
 // to be above `threshold`.
 pub fn time_ms(farads: F64, ohms: F64, start: F64, threshold: F64) -> Int? {
   claim if result is some(ms) {
     ms > 0 and is_long_enough(ms, farads, ohms, start, threshold)
+  }
+
+  claim match result {
+    some(ms) => ms == 1 or is_too_short(ms - 1, farads, ohms, start, threshold)
+    none => is_too_short(Int.max_value(), farads, ohms, start, threshold)
   }
 
   curve = Curve {
@@ -56,6 +69,7 @@ pub fn time_ms(farads: F64, ohms: F64, start: F64, threshold: F64) -> Int? {
 
   while enough - too_short > 1 {
     invariant 0 <= too_short < enough and is_long_enough(enough, farads, ohms, start, threshold)
+    invariant too_short == 0 or is_too_short(too_short, farads, ohms, start, threshold)
 
     middle = too_short + (enough - too_short) / 2
     if curve.is_below_after(middle) { enough = middle } else { too_short = middle }
@@ -87,6 +101,11 @@ fn Curve.is_below_after(self, ms: Int) -> Bool {
     @start.value() * squared(bottom, squarings) < @threshold.value() * squared(top, squarings)
   }
 
+  claim if not result {
+    @threshold.value() * squared(top, squarings) * (power(2, 191) - 1)
+      <= @start.value() * squared(bottom, squarings) * power(2, 191)
+  }
+
   n_time_constants = @time_constant.shl(squarings)
   elapsed = Nat.from_u64(u64(ms)).shl(2 * unit_bits)
   needed = fixed_point(@start, @threshold)
@@ -95,6 +114,20 @@ fn Curve.is_below_after(self, ms: Int) -> Bool {
 
   for i in 0..squarings {
     invariant factor.value() * squared(bottom, i) <= one * squared(top, i)
+    invariant if factor.value() <= needed.value() {
+      squared(top, i) * (one - (2 * power(2, i) - 1)) <= factor.value() * squared(bottom, i)
+    }
+
+    proof if factor.value() <= needed.value() {
+      prove power(2, i) <= power(2, 128) by { big.power_of_two_is_monotonic(i, 128) }
+      squaring_loses_little(
+        factor.value(),
+        one,
+        squared(top, i),
+        squared(bottom, i),
+        2 * power(2, i) - 1,
+      )
+    }
 
     proof squaring_keeps_bound(factor.value(), one, squared(top, i), squared(bottom, i))
 
@@ -110,6 +143,17 @@ fn Curve.is_below_after(self, ms: Int) -> Bool {
       one,
       squared(top, squarings),
       squared(bottom, squarings),
+    )
+  } else {
+    near_fractions_in_order(
+      @start.value(),
+      @threshold.value(),
+      factor.value(),
+      one,
+      squared(top, squarings),
+      squared(bottom, squarings),
+      2 * power(2, squarings) - 1,
+      power(2, 191),
     )
   }
 
@@ -139,6 +183,47 @@ proof fn squaring_keeps_bound(factor: Int, one: Int, top: Int, bottom: Int) {
 
   rounded = factor * factor / one
   mul_monotonic(rounded * one, factor * factor, bottom * bottom)
+}
+
+// If factor / one is short of top / bottom by at most lost / one of it, then squaring both doubles
+// that share, and rounding adds at most 1 / one to it.
+proof fn squaring_loses_little(factor: Int, one: Int, top: Int, bottom: Int, lost: Int) {
+  require factor >= 0, 0 <= lost <= one, one > 0, 0 < bottom <= top
+  require top * (one - lost) <= factor * bottom
+
+  claim (top * top) * (one - (2 * lost + 1)) <= (factor * factor / one) * (bottom * bottom)
+
+  rounded = factor * factor / one
+  prove (top * (one - lost)) * (top * (one - lost)) <= (factor * bottom) * (factor * bottom)
+  mul_monotonic(factor * factor, (rounded + 1) * one, bottom * bottom)
+  mul_monotonic(one * (one - 2 * lost), (one - lost) * (one - lost), top * top)
+  prove one * ((top * top) * (one - 2 * lost)) <= one * ((rounded + 1) * (bottom * bottom))
+  prove (top * top) * (one - 2 * lost) <= (rounded + 1) * (bottom * bottom)
+  prove bottom * bottom <= top * top
+}
+
+// If e / f * (1 - lost / d) <= c / d <= a / b, and lost / d <= 1 / parts, then
+// e / f * (1 - 1 / parts) <= a / b.
+proof fn near_fractions_in_order(
+  a: Int,
+  b: Int,
+  c: Int,
+  d: Int,
+  e: Int,
+  f: Int,
+  lost: Int,
+  parts: Int,
+) {
+  require b > 0, d > 0, e > 0, f > 0, parts > 0
+  require c * b <= a * d, e * (d - lost) <= c * f, lost * parts <= d
+
+  claim b * e * (parts - 1) <= a * f * parts
+
+  prove b * e * (d - lost) <= a * f * d
+
+  mul_monotonic(b * e * (d - lost), a * f * d, parts)
+  mul_monotonic(lost * parts, d, b * e)
+  prove d * (b * e * (parts - 1)) <= d * (a * f * parts)
 }
 
 // If a / b < c / d <= e / f, then a / b < e / f.

@@ -85,6 +85,17 @@ export fn wait_ms(setup: Setup, volts: Volts) -> Int fails Fault {
     )
   }
 
+  // It's rounded up by less than a millisecond, and only refused if no Int would be long enough.
+  claim if fails or result > 1 {
+    decay.is_too_short(
+      if fails { Int.max_value() } else { result - 1 },
+      setup.capacitance_farads,
+      setup.bleed_ohms,
+      volts,
+      setup.safe_volts,
+    )
+  }
+
   if volts < setup.safe_volts { return 0 }
 
   // Any time at all takes it below the threshold, however slow the decay.
