@@ -49,6 +49,9 @@ pub spec fn is_too_short(ms: Int, farads: F64, ohms: F64, start: F64, threshold:
 // none if that doesn't fit in an Int. The numbers have to be finite and above zero, and `start` has
 // to be above `threshold`.
 pub fn time_ms(farads: F64, ohms: F64, start: F64, threshold: F64) -> Int? {
+  proved require farads.is_finite() and ohms.is_finite() and threshold.is_finite()
+  proved require farads > 0.0 and ohms > 0.0 and threshold > 0.0
+
   claim if result is some(ms) {
     ms > 0 and is_long_enough(ms, farads, ohms, start, threshold)
   }
@@ -80,6 +83,7 @@ pub fn time_ms(farads: F64, ohms: F64, start: F64, threshold: F64) -> Int? {
 
 fn to_units(x: F64) -> Nat {
   claim result.value() == units(x)
+  claim if x.is_finite() and x > 0.0 { result.value() > 0 }
 
   exponent = Int((x.bits() >> 52) & 0x7ff)
   fraction = x.bits() % (1 << 52)
@@ -90,6 +94,7 @@ fn to_units(x: F64) -> Nat {
 // One cable's fall from a starting voltage to a threshold. The voltages are in units, and the time
 // constant is RC in milliseconds, times 2^(2 * unit_bits).
 type Curve { time_constant: Nat, start: Nat, threshold: Nat }
+  claim @time_constant.value() > 0 and @threshold.value() > 0
 
 fn Curve.is_below_after(self, ms: Int) -> Bool {
   require ms >= 0
@@ -162,7 +167,8 @@ fn Curve.is_below_after(self, ms: Int) -> Bool {
 
 // Returns top / bottom, rounded down to `fraction_bits` binary places.
 fn fixed_point(top: Nat, bottom: Nat) -> Nat {
-  claim bottom.value() > 0
+  proved require bottom.value() > 0
+
   claim result.value() * bottom.value()
     <= top.value() * power(2, fraction_bits)
     < (result.value() + 1) * bottom.value()

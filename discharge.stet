@@ -76,6 +76,10 @@ Fault is Shown {
 // Returns how many whole milliseconds the cable needs to fall from `volts` to below the safe
 // voltage. That's only a prediction, and doesn't show that a cable is safe.
 export fn wait_ms(setup: Setup, volts: Volts) -> Int fails Fault {
+  // It always gives an answer or a fault. The only recursion is in `big`'s arithmetic.
+  claim never panics except ["deep recursion"]
+  claim terminates
+
   claim (succeeds and result == 0) == (volts < setup.safe_volts)
   claim if succeeds { result >= 0 } else { fails :wait_too_long }
   claim if volts == setup.safe_volts { succeeds and result == 1 }
