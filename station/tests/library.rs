@@ -17,6 +17,9 @@ const SETUP: Setup = Setup {
     probe_max_volts: 1000.0,
 };
 
+// This voltage needs 1014 ms, so its countdown has a tick in the middle.
+const OVER_A_SECOND_VOLTS: f64 = 5e45;
+
 /// Gives its answers in turn, and then never answers again.
 struct ScriptedProbe {
     answers: Vec<ProbeRead>,
@@ -96,6 +99,31 @@ fn each_reading_comes_after_its_whole_wait() {
     let read_at = probe.read_at.borrow();
     assert!(read_at[0] - start >= Duration::from_millis(47));
     assert!(read_at[1] - read_at[0] >= Duration::from_millis(24));
+}
+
+// A `select!` or a `join!` polls the call whenever anything else in it wakes.
+#[test]
+fn polling_the_call_early_doesnt_shorten_the_wait() {
+    let probe = ScriptedProbe::reading(&[49.0]);
+    let mut panel = RecordingPanel::default();
+    let start = Instant::now();
+    let outcome = block_on(async {
+        let mut call = pin!(wait_until_safe(
+            &SETUP,
+            OVER_A_SECOND_VOLTS,
+            &mut panel,
+            &probe
+        ));
+        poll_fn(|context| {
+            context.waker().wake_by_ref();
+            call.as_mut().poll(context)
+        })
+        .await
+    });
+
+    assert_eq!(outcome.unwrap(), 49.0);
+    assert_eq!(panel.countdown, [1014, 1000, 0]);
+    assert!(probe.read_at.borrow()[0] - start >= Duration::from_millis(1014));
 }
 
 #[test]
@@ -229,9 +257,6 @@ impl Panel for BrokenPanel {
         self.show(Message::Safe(volts))
     }
 }
-
-// This voltage needs 1014 ms, so its countdown has a tick in the middle.
-const OVER_A_SECOND_VOLTS: f64 = 5e45;
 
 #[test]
 fn an_error_from_the_panel_ends_the_call_at_that_message() {
