@@ -118,7 +118,10 @@ fn Curve.is_below_after(self, ms: Int) -> Bool {
   spec one = power(2, fraction_bits)
 
   for i in 0..squarings {
+    // The factor is never more than its exact value, (top / bottom)^(2^i).
     invariant factor.value() * squared(bottom, i) <= one * squared(top, i)
+
+    // And for as long as it's being squared, rounding has taken very little from it.
     invariant if factor.value() <= needed.value() {
       squared(top, i) * (one - (2 * power(2, i) - 1)) <= factor.value() * squared(bottom, i)
     }
@@ -202,10 +205,6 @@ proof fn squaring_loses_little(factor: Int, one: Int, top: Int, bottom: Int, los
   rounded = factor * factor / one
   prove (top * (one - lost)) * (top * (one - lost)) <= (factor * bottom) * (factor * bottom)
   mul_monotonic(factor * factor, (rounded + 1) * one, bottom * bottom)
-  mul_monotonic(one * (one - 2 * lost), (one - lost) * (one - lost), top * top)
-  prove one * ((top * top) * (one - 2 * lost)) <= one * ((rounded + 1) * (bottom * bottom))
-  prove (top * top) * (one - 2 * lost) <= (rounded + 1) * (bottom * bottom)
-  prove bottom * bottom <= top * top
 }
 
 // If e / f * (1 - lost / d) <= c / d <= a / b, and lost / d <= 1 / parts, then
@@ -224,12 +223,6 @@ proof fn near_fractions_in_order(
   require c * b <= a * d, e * (d - lost) <= c * f, lost * parts <= d
 
   claim b * e * (parts - 1) <= a * f * parts
-
-  prove b * e * (d - lost) <= a * f * d
-
-  mul_monotonic(b * e * (d - lost), a * f * d, parts)
-  mul_monotonic(lost * parts, d, b * e)
-  prove d * (b * e * (parts - 1)) <= d * (a * f * parts)
 }
 
 // If a / b < c / d <= e / f, then a / b < e / f.
