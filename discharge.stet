@@ -156,6 +156,9 @@ export fn wait_until_safe(setup: Setup, last_volts: Volts) waits -> Volts fails 
       }
   }
 
+  // Whatever the probe answers, what goes wrong is a fault and not a panic.
+  claim never panics except ["deep recursion"]
+
   // It only fails for a cause, and the fault names that cause.
   claim (fails :bad_reading) == (Probe.read returned :malformed)
   claim (fails :wait_too_long) == (wait_ms failed _)
