@@ -45,16 +45,31 @@ async fn after_test(panel: &mut impl Panel, probe: &impl Probe) -> Result<(), st
 - `wait_ms(&setup, volts)` gives just the computed wait, which is R × C × ln(volts / safe_volts), rounded up to a whole millisecond.
 
 ## How it's checked
-**Proved,** for all inputs and all that the probe can answer:
-- A cable is declared safe only if the latest reading is below the threshold, and that reading is the one that's shown and returned. The first such reading does clear it. A reading at the top of the probe's range never does.
-- A reading that was rejected ends the call with `BadReading`, and the cable isn't declared safe.
-- Before each reading, the library sleeps for the whole wait that it computed from the latest voltage. It trusts the system's timer.
-- The wait is zero if the voltage is below the threshold, and only then.
-- From above the threshold, a computed wait is never shorter than the exact decay time, for the exact values of the floats that were passed. The proof shows that (1 + x/n)ⁿ is more than volts / safe_volts, where x is the wait divided by RC. That eˣ is larger still is a textbook fact, which isn't proved here.
+**Proved of the wait and the verdict,** for all inputs and all that the probe can answer:
+- A cable is declared safe only if the latest reading is below the threshold, and that reading is the one that's shown and returned. The first such reading does clear it, and nothing is shown after that. A reading at the top of the probe's range never does.
+- Before each reading, the library sleeps for the whole wait that it computed from the latest voltage.
+- The countdown shows exactly the time that's still to be slept, however long the wait. It's shown as a wait begins, and at each whole second down to 0.
+- Each reading that's too high is shown once, as it was read, before the next countdown.
+- No reading from zero to the top of the probe's range is rejected, whatever that range is. Nor is any possible setup or last voltage refused as an argument. These proofs are in proved.stet.
+- A reading that was rejected ends the call with `BadReading`, and the cable isn't declared safe. Each `Fault` is given when its own cause has happened, and only then.
+
+**Proved of the computed wait,** for the exact values of the floats that were passed:
+- It's zero if the voltage is below the threshold, and only then. At the threshold it's 1 ms.
+- From above the threshold, it's never shorter than the exact decay time.
+- It's no longer than it has to be: a millisecond less would be too short, apart from the tiny margin below. `WaitTooLong` is only given if 2⁶³ − 1 ms would be too short in the same sense.
+- Working it out always ends.
+
+Neither call panics by itself, unless it runs out of stack or memory. That's proved too.
+
+**Where the proofs stop:**
+- They use (1 + x/n)ⁿ in place of eˣ, where x is the wait divided by RC and n is 2¹²⁸. They show that this is more than volts / safe_volts at the wait, and that a millisecond earlier it's at most that, give or take one part in 2¹⁹¹. That eˣ is larger still, but only just, is a textbook fact that isn't proved here. By a calculation on paper, the wait may be 1 ms over if the exact time is less than 2⁻⁵⁰ ms short of a whole millisecond.
+- They trust the system's timer, Stet's big integers, and `units` in decay.stet, which says what a float's bits mean.
+- They end at the calls of your `Panel` and `Probe`. They don't say what the display draws, or what the call returns if your code gives an error.
+- They don't say that `wait_until_safe` ends, since it needn't.
 
 **Checked at run time:** the arguments, and each probe reading as it arrives from Rust.
 
 **Only tested:**
-- That the wait is no longer than it has to be, and is only refused when it's too long to count. It's compared with a separate model in high precision. By design, it may be 1 ms over if the exact time is less than 2⁻⁵⁰ ms short of a whole millisecond.
-- What the countdown shows, the high readings that are shown, and which `Fault` the other failures give.
-- The Rust side: impossible readings, real sleeps, giving up, several cables at once, and the demo. test/hosts.sh runs those tests.
+- That the wait agrees with R × C × ln(volts / safe_volts) itself. It's compared with a separate model in high precision.
+- That a slow display lengthens the wait, and the text of each `Fault`.
+- The Rust side: impossible readings and arguments, probes of many ranges, an error from the `Panel` at each message, a `Panel` that panics, an error from the `Probe`, real sleeps, early polls, giving up, several cables at once, and the demo. test/hosts.sh runs those tests.
