@@ -200,7 +200,7 @@ test "a fault ends the call, though the next reading would be low" with Probe = 
   (answer, fault) = each(
     (Probe.read.malformed, Fault.bad_reading),
     (Probe.read.failed("no contact"), Fault.probe_failed("no contact")),
-    (Probe.read.timed_out, Fault.interrupted),
+    (Probe.read.timed_out, Fault.probe_failed("it gave up on the reading")),
     (Probe.read.canceled, Fault.interrupted),
   )
   Probe.read.answer_next(:volts(100.0))

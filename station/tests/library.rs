@@ -195,6 +195,22 @@ fn a_probe_can_say_why_it_failed() {
 }
 
 #[test]
+fn a_reading_that_the_driver_gives_up_on_is_the_probes_fault() {
+    let gave_up = Fault::ProbeFailed("it gave up on the reading".into());
+    for (answer, fault) in [
+        (ProbeRead::TimedOut, gave_up.clone()),
+        (ProbeRead::Canceled, gave_up),
+        (ProbeRead::Malformed, Fault::BadReading),
+    ] {
+        let probe = ScriptedProbe::new([answer, ProbeRead::Volts(1.0)]);
+        let (outcome, panel) = run(&SETUP, 0.0, &probe);
+        assert_eq!(outcome.unwrap_err().failed(), Some(fault));
+        assert_eq!(probe.reads(), 1);
+        assert!(panel.safe.is_empty());
+    }
+}
+
+#[test]
 fn an_error_in_the_probes_driver_ends_the_call() {
     struct Unplugged;
     impl Probe for Unplugged {
