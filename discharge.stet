@@ -162,13 +162,15 @@ export fn wait_until_safe(setup: Setup, last_volts: Volts) waits -> Volts fails 
   // It only fails for a cause, and the fault names that cause.
   claim (fails :bad_reading) == (Probe.read returned :malformed)
   claim (fails :wait_too_long) == (wait_ms failed _)
-  claim (fails :probe_failed(_)) == (Probe.read returned :failed(_))
+  claim (fails :probe_failed(_))
+    == any Probe.read returned answer { answer is not (:volts(_) | :malformed | :canceled) }
+
   claim every Probe.read returned answer {
     if answer is :failed(reason) { fails :probe_failed(reason) }
   }
 
-  claim (fails :interrupted)
-    == (is_sleep_cut_short() or Probe.read returned :timed_out or Probe.read returned :canceled)
+  // A read only ends with `:canceled` if this call was. A driver's own arrives as `:timed_out`.
+  claim (fails :interrupted) == (is_sleep_cut_short() or Probe.read returned :canceled)
 
   // Each reading follows a whole countdown of its own, for the latest voltage that was known.
   claim before Probe.read {
