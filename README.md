@@ -39,6 +39,7 @@ async fn after_test(panel: &mut impl Panel, probe: &impl Probe) -> Result<(), st
 ```
 
 - **After any error, treat the cable as charged.** A reading that's negative, not finite or above the probe's range gives `Fault::BadReading`. Impossible arguments, such as a safe voltage above the probe's range, are refused before anything runs.
+- **A probe that gives no reading is `Fault::ProbeFailed`,** whether its driver answers `Failed`, `TimedOut` or `Canceled`. If it answers `Malformed`, that's a `BadReading`.
 - **An error from your `Panel` or `Probe` ends the call at once.** You get `stet::Error::Call`, whose `kind` is `Aborted` and whose `cause` is your error. Nothing more is shown or read, so it's for the station to warn the operator, whose display may be stuck on its last message. That goes for `show_safe` too: the reading was low, but the call returns the error and not the reading. If the wait should go on without a display, have `show_countdown` and `show_still_charged` return `Ok`.
 - **The call has no time limit.** It keeps waiting on a cable that doesn't discharge, or a probe that doesn't answer. Drop the future to give up.
 - **It believes a plausible reading.** A probe that has come off the cable and reads 0 V will clear it, once the computed wait is over.

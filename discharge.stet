@@ -33,6 +33,7 @@ pub data Setup {
 pub port Probe {
   // Takes a new reading, on a range that goes up to `max_volts`. Return what the probe says, even
   // if that's impossible, since the library checks it. Return `failed` if there's no reading.
+  // `timed_out` and `canceled` count as that too, and `malformed` counts as an impossible reading.
   read(max_volts: F64) readonly within forever -> volts(F64) | failed(Text)
     guarded claim if result is :volts(volts) { volts.is_finite() and 0.0 <= volts <= max_volts }
 }
@@ -57,7 +58,8 @@ pub type Fault =
   | bad_reading
   // The probe gave no reading, for this reason.
   | probe_failed(Text)
-  // The call was canceled, or ran out of the time that its caller gave it.
+  // The call was canceled, or its caller's time limit cut a sleep short. A caller in Rust gets
+  // `Error::Call` for those instead.
   | interrupted
   // The wait would be over 292 million years, which is more milliseconds than 64 bits can count.
   | wait_too_long
@@ -254,7 +256,8 @@ fn read_probe(max_volts: Positive) -> Volts {
   match Probe.read(max_volts) {
     :volts(volts) => volts
     :failed(reason) => fail Fault.probe_failed(reason)
+    :timed_out => fail Fault.probe_failed("it gave up on the reading")
     :malformed => fail Fault.bad_reading
-    :timed_out | :canceled => fail Fault.interrupted
+    :canceled => fail Fault.interrupted
   }
 }
