@@ -1,6 +1,7 @@
 //! Runs the demo station.
+use std::ffi::OsStr;
 use std::net::Shutdown;
-use std::os::{fd::OwnedFd, unix::net::UnixStream};
+use std::os::{fd::OwnedFd, unix::ffi::OsStrExt, unix::net::UnixStream};
 use std::process::{Command, Output};
 
 fn station(volts: &str) -> Output {
@@ -44,4 +45,18 @@ fn an_impossible_voltage_clears_nothing() {
     assert_eq!(output.status.code(), Some(1));
     assert!(output.stdout.is_empty());
     assert!(output.stderr.starts_with(b"DO NOT UNPLUG"));
+}
+
+#[test]
+fn anything_but_one_number_gets_the_usage() {
+    let cases: [&[&[u8]]; 5] = [&[], &[b""], &[b"5kV"], &[b"5", b"000"], &[b"5\xff"]];
+    for args in cases {
+        let output = Command::new(env!("CARGO_BIN_EXE_station"))
+            .args(args.iter().copied().map(OsStr::from_bytes))
+            .output()
+            .unwrap();
+        assert_eq!(output.status.code(), Some(2), "{args:?}");
+        assert!(output.stdout.is_empty());
+        assert_eq!(output.stderr, b"usage: station VOLTS\n");
+    }
 }
