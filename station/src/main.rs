@@ -51,8 +51,14 @@ impl Panel for Terminal {
     }
 }
 
+fn volts_argument() -> Option<f64> {
+    let args: Vec<_> = std::env::args_os().skip(1).collect();
+    let [volts] = &args[..] else { return None };
+    volts.to_str()?.parse().ok()
+}
+
 fn main() -> ExitCode {
-    let Some(last_volts) = std::env::args().nth(1).and_then(|arg| arg.parse().ok()) else {
+    let Some(last_volts) = volts_argument() else {
         eprintln!("usage: station VOLTS");
         return ExitCode::from(2);
     };
