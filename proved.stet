@@ -1,7 +1,7 @@
 // Proves that the checks on what comes in from Rust let every valid value through. The claims in
 // discharge.stet can't say that, since they only see the values that got in. This file isn't built.
 
-import ./discharge { Positive, Probe, Setup, Volts }
+import ./discharge { Panel, Positive, Probe, Setup, Volts, wait_ms, wait_until_safe }
 
 // A probe that reports its voltage whenever SPEC.md allows that reading.
 type SteadyProbe { volts: F64 }
@@ -32,4 +32,23 @@ pub fn build_any_valid_setup(farads: Positive, ohms: Positive, safe: Positive, t
 
   if safe > top { return }
   _ = Setup { capacitance_farads: farads, bleed_ohms: ohms, safe_volts: safe, probe_max_volts: top }
+}
+
+// A display that shows nothing.
+type NoDisplay {}
+
+NoDisplay is Panel {
+  fn show_countdown(self, _ms_left: Int) {}
+  fn show_still_charged(self, _volts: F64) {}
+  fn show_safe(self, _volts: F64) {}
+}
+
+// So would passing an export a value that breaks its `require`, or the type of its parameter.
+pub fn pass_any_valid_arguments(setup: Setup, volts: Volts, reading: F64) {
+  claim never panics except ["deep recursion"]
+
+  _ = wait_ms(setup, volts) catch _ {}
+  with Probe = SteadyProbe { volts: reading }, Panel = NoDisplay {} {
+    _ = wait_until_safe(setup, volts) catch _ {}
+  }
 }
