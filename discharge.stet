@@ -45,7 +45,7 @@ pub port Panel {
   // whole number of seconds is left, down to 0.
   show_countdown(ms_left: Int)
 
-  // Shows a reading that wasn't low enough. Another countdown follows.
+  // Shows a reading that wasn't low enough. Another countdown follows, unless it's too long.
   show_still_charged(volts: F64)
 
   // Declares the cable safe, and shows the reading that cleared it.
@@ -183,20 +183,21 @@ export fn wait_until_safe(setup: Setup, last_volts: Volts) waits -> Volts fails 
     last wait_ms(used, from) returned wait
       and ms == wait
       and identical(used, setup)
-      and if Probe.read called {
-        last Probe.read returned :volts(volts) and from == volts
-      } else {
-        from == last_volts
-      }
+      and is_latest_voltage(from, last_volts)
+  }
+
+  // No other wait is worked out, so only one that's needed can be too long. Even then, the reading
+  // that needed it has been shown.
+  claim before wait_ms(used, from) {
+    identical(used, setup)
+      and is_latest_voltage(from, last_volts)
+      and count_down.calls.size == Probe.read.calls.size
+      and Panel.show_still_charged.calls.size == Probe.read.calls.size
   }
 
   var volts = last_volts
   loop {
-    invariant if Probe.read called {
-      last Probe.read returned :volts(reading) and volts == reading
-    } else {
-      volts == last_volts
-    }
+    invariant is_latest_voltage(volts, last_volts)
 
     count_down(wait_ms(setup, volts))
     volts = read_probe(setup.probe_max_volts)
@@ -206,6 +207,14 @@ export fn wait_until_safe(setup: Setup, last_volts: Volts) waits -> Volts fails 
     }
 
     Panel.show_still_charged(volts)
+  }
+}
+
+spec fn is_latest_voltage(volts: F64, last_volts: F64) -> Bool {
+  if Probe.read called {
+    last Probe.read returned :volts(reading) and volts == reading
+  } else {
+    volts == last_volts
   }
 }
 
