@@ -10,6 +10,9 @@ claim never uses Panel except [wait_until_safe]
 claim never uses Panel.show_countdown except [count_down]
 claim never uses Timer.sleep except [count_down]
 
+// `tasks` has a sleep that doesn't go through Timer, and time limits that would cut a wait short.
+claim never uses tasks
+
 // A finite number above zero.
 pub type Positive = F64 where it.is_finite() and it > 0.0, "must be finite and above zero"
 
