@@ -259,12 +259,12 @@ SimulatedCable is Probe {
   }
 }
 
-test "whatever fails, and however wrong the setup's RC is, a charged cable isn't cleared" {
-  cable = SimulatedCable { time_constant: each(1s, 2s, 7s), start: Clock.monotonic() }
+fn expect_no_charged_cable_cleared(setup: Setup, time_constant: Duration) {
+  cable = SimulatedCable { time_constant, start: Clock.monotonic() }
   with Probe = cable {
     is_cleared = simulate(
       () => {
-        _ = wait_until_safe(station, 5000.0)
+        _ = wait_until_safe(setup, 5000.0)
         true
       } catch _ {
         false
@@ -273,4 +273,14 @@ test "whatever fails, and however wrong the setup's RC is, a charged cable isn't
     expect Panel.show_safe.calls.size == if is_cleared { 1 } else { 0 }
     if is_cleared { expect cable.volts() < 50.0 }
   }
+}
+
+test "whatever fails, and however wrong the setup's RC is, a charged cable isn't cleared" {
+  expect_no_charged_cable_cleared(station, each(1s, 2s, 7s))
+}
+
+// The test above has too many steps for each of its faults to be tried. This one has a countdown
+// of two sleeps, a high reading and a low one.
+test "whichever step fails, a charged cable isn't cleared" {
+  expect_no_charged_cable_cleared(Setup { ..station, capacitance_farads: 2.5e-7 }, 251ms)
 }
