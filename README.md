@@ -38,19 +38,19 @@ async fn after_test(panel: &mut impl Panel, probe: &impl Probe) -> Result<(), st
 }
 ```
 
-- **After any error, treat the cable as charged.** A reading that's negative, not finite or above the probe's range gives `Fault::BadReading`. Impossible arguments, such as a safe voltage above the probe's range, are refused before anything runs.
+- **After any error, treat the cable as charged, and tell the operator yourself.** The library shows no error, so the display keeps its last message. That may be a countdown of 0, or the previous cable's verdict if you haven't cleared it. A reading that's negative, not finite or above the probe's range gives `Fault::BadReading`. Impossible arguments, such as a safe voltage above the probe's range, are refused before anything runs.
 - **A probe that gives no reading is `Fault::ProbeFailed`,** whether its driver answers `Failed`, `TimedOut` or `Canceled`. If it answers `Malformed`, that's a `BadReading`.
-- **An error from your `Panel` or `Probe` ends the call at once.** You get `stet::Error::Call`, whose `kind` is `Aborted` and whose `cause` is your error. Nothing more is shown or read, so it's for the station to warn the operator, whose display may be stuck on its last message. That goes for `show_safe` too: the reading was low, but the call returns the error and not the reading. If the wait should go on without a display, have `show_countdown` and `show_still_charged` return `Ok`.
+- **An error from your `Panel` or `Probe` ends the call at once.** You get `stet::Error::Call`, whose `kind` is `Aborted` and whose `cause` is your error. Nothing more is shown or read. That goes for `show_safe` too: the reading was low, but the call returns the error and not the reading. If the wait should go on without a display, have `show_countdown` and `show_still_charged` return `Ok`.
 - **The call has no time limit.** It keeps waiting on a cable that doesn't discharge, or a probe that doesn't answer. Drop the future to give up.
-- **It believes a plausible reading.** A probe that has come off the cable and reads 0 V will clear it, once the computed wait is over.
+- **It believes a plausible reading.** A probe that has come off the cable and reads 0 V will clear it, once the computed wait is over. So will one noisy reading that dips below the threshold.
 - `wait_ms(&setup, volts)` gives just the computed wait, which is R × C × ln(volts / safe_volts), rounded up to a whole millisecond.
 
 ## How it's checked
 **Proved of the wait and the verdict,** for all inputs and all that the probe can answer:
 - A cable is declared safe only if the latest reading is below the threshold, and that reading is the one that's shown and returned. The first such reading does clear it, and nothing is shown after that. A reading at the top of the probe's range never does.
-- Before each reading, the library sleeps for the whole wait that it computed from the latest voltage.
+- Before each reading, the library sleeps for the whole wait that it computed from the latest voltage, and it asks for no other sleep.
 - The countdown shows exactly the time that's still to be slept, however long the wait. It's shown as a wait begins, and at each whole second down to 0.
-- Each reading that's too high is shown once, as it was read, before the next countdown.
+- Each reading that's too high is shown once, as it was read, before the next wait is worked out.
 - No reading from zero to the top of the probe's range is rejected, whatever that range is. Nor is any possible setup or last voltage refused as an argument. These proofs are in proved.stet.
 - A reading that was rejected ends the call with `BadReading`, and the cable isn't declared safe. Each `Fault` is given when its own cause has happened, and only then.
 
@@ -65,7 +65,7 @@ Neither call panics by itself, unless it runs out of stack or memory. That's pro
 **Where the proofs stop:**
 - They use (1 + x/n)ⁿ in place of eˣ, where x is the wait divided by RC and n is 2¹²⁸. They show that this is more than volts / safe_volts at the wait, and that a millisecond earlier it's at most that, give or take one part in 2¹⁹¹. That eˣ is larger still, but only just, is a textbook fact that isn't proved here. By a calculation on paper, the wait may be 1 ms over if the exact time is less than 2⁻⁵⁰ ms short of a whole millisecond.
 - They trust the system's timer, Stet's big integers, and `units` in decay.stet, which says what a float's bits mean.
-- They end at the calls of your `Panel` and `Probe`. They don't say what the display draws, or what the call returns if your code gives an error.
+- They end at the calls of your `Panel` and `Probe`. They don't say what the display draws, or what the call returns if your code gives an error. Nor do they cover how your driver's `TimedOut`, `Canceled` or `Malformed` gets to the library.
 - They don't say that `wait_until_safe` ends, since it needn't.
 
 **Checked at run time:** the arguments, and each probe reading as it arrives from Rust.
@@ -73,4 +73,4 @@ Neither call panics by itself, unless it runs out of stack or memory. That's pro
 **Only tested:**
 - That the wait agrees with R × C × ln(volts / safe_volts) itself. It's compared with a separate model in high precision.
 - That a slow display lengthens the wait, and the text of each `Fault`.
-- The Rust side: impossible readings and arguments, probes of many ranges, an error from the `Panel` at each message, a `Panel` that panics, an error from the `Probe`, real sleeps, early polls, giving up, several cables at once, and the demo. test/hosts.sh runs those tests.
+- The Rust side: impossible readings and arguments, probes of many ranges, an error from the `Panel` at each message, a `Panel` that panics, an error from the `Probe`, a driver that gives up on a reading, real sleeps, early polls, giving up, several cables at once, and the demo. test/hosts.sh runs those tests.
