@@ -2,9 +2,10 @@
 
 import ./decay
 
-// The claims on `wait_until_safe` are enough, since nothing else can clear a cable.
-claim never uses Probe.read except [wait_until_safe]
-claim never uses Panel except [wait_until_safe]
+// The claims on the two waits are enough, since nothing else can clear a cable.
+claim never uses Probe.read except [wait_until_safe, wait_until_confirmed]
+claim never uses Panel except [wait_until_safe, wait_until_confirmed]
+claim never uses Panel.show_unconfirmed except [wait_until_confirmed]
 
 // So are those on `count_down`, since nothing else shows a countdown or sleeps.
 claim never uses Panel.show_countdown except [count_down]
@@ -32,6 +33,24 @@ pub data Setup {
   probe_max_volts: Positive,
 } where safe_volts <= probe_max_volts, "the safe voltage must be within the probe's range"
 
+// What it takes for `wait_until_confirmed` to clear a cable.
+pub data Confirmation {
+  // How many readings in a row have to be below the safe voltage.
+  count: Int where it >= 1,
+  // The fewest milliseconds between readings.
+  gap_ms: Int where it >= 1,
+}
+
+// How far `wait_until_confirmed` got.
+pub data Record {
+  // The latest reading, or the last measured voltage if none was taken.
+  volts: Volts,
+  // How many readings were taken, high or low.
+  readings: u64,
+  // The milliseconds slept, which leave out the time spent in the display and the probe.
+  slept_ms: Int,
+}
+
 // The station's voltage probe.
 pub port Probe {
   // Takes a new reading, on a range that goes up to `max_volts`. Return what the probe says, even
@@ -42,7 +61,7 @@ pub port Probe {
 }
 
 // What the operator sees. The wait doesn't run on during these calls, so keep them quick. An error
-// from any of them ends `wait_until_safe` at once, and comes back as the cause of its error.
+// from any of them ends the wait at once, and comes back as the cause of its error.
 pub port Panel {
   // Shows the time until the next reading. It's called as a wait begins, and then each time that a
   // whole number of seconds is left, down to 0.
@@ -50,6 +69,11 @@ pub port Panel {
 
   // Shows a reading that wasn't low enough. Another countdown follows, unless it's too long.
   show_still_charged(volts: F64)
+
+  // Shows a low reading that's only number `place` of the `count` in a row that are needed, as in
+  // "12 V, 1 of 3". The cable isn't safe yet, so this mustn't look like the verdict. Only
+  // `wait_until_confirmed` calls it.
+  show_unconfirmed(volts: F64, place: Int, count: Int)
 
   // Declares the cable safe, and shows the reading that cleared it.
   show_safe(volts: F64)
@@ -210,6 +234,36 @@ export fn wait_until_safe(setup: Setup, last_volts: Volts) waits -> Volts fails 
     }
 
     Panel.show_still_charged(volts)
+  }
+}
+
+// Waits as `wait_until_safe` does, but only clears the cable after `count` low readings in a row,
+// with at least `gap_ms` between readings. After any error, treat the cable as charged.
+export fn wait_until_confirmed(
+  setup: Setup,
+  last_volts: Volts,
+  confirmation: Confirmation,
+) waits -> Record fails Fault {
+  var record = Record { volts: last_volts, readings: 0, slept_ms: 0 }
+  var lows = 0, wait = wait_ms(setup, last_volts)
+  loop {
+    count_down(wait)
+    volts = read_probe(setup.probe_max_volts)
+    record = Record { volts, readings: record.readings + 1, slept_ms: record.slept_ms + wait }
+    lows = if volts < setup.safe_volts { lows + 1 } else { 0 }
+    if lows == confirmation.count {
+      Panel.show_safe(volts)
+      return record
+    }
+
+    if lows == 0 {
+      Panel.show_still_charged(volts)
+    } else {
+      Panel.show_unconfirmed(volts, lows, confirmation.count)
+    }
+
+    // A low reading's computed wait is zero, which leaves the gap.
+    wait = max(confirmation.gap_ms, wait_ms(setup, volts))
   }
 }
 

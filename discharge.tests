@@ -91,12 +91,17 @@ ScriptedProbe is Probe {
   }
 }
 
-type Message = countdown(Int) | still_charged(F64) | safe(F64)
+type Message = countdown(Int) | still_charged(F64) | unconfirmed(F64, Int, Int) | safe(F64)
 type FakePanel { shown: List<Message> = [] }
 
 FakePanel is Panel {
   fn show_countdown(edit self, ms_left: Int) { @shown.push(:countdown(ms_left)) }
   fn show_still_charged(edit self, volts: F64) { @shown.push(:still_charged(volts)) }
+
+  fn show_unconfirmed(edit self, volts: F64, place: Int, count: Int) {
+    @shown.push(:unconfirmed(volts, place, count))
+  }
+
   fn show_safe(edit self, volts: F64) { @shown.push(:safe(volts)) }
 }
 
@@ -153,6 +158,7 @@ TimedPanel is Panel {
   }
 
   fn show_still_charged(edit self, _volts: F64) {}
+  fn show_unconfirmed(edit self, _volts: F64, _place: Int, _count: Int) {}
   fn show_safe(edit self, _volts: F64) {}
 }
 
@@ -176,6 +182,7 @@ type SlowPanel {}
 SlowPanel is Panel {
   fn show_countdown(self, _ms_left: Int) { Sim.delay(300) }
   fn show_still_charged(self, _volts: F64) { Sim.delay(300) }
+  fn show_unconfirmed(self, _volts: F64, _place: Int, _count: Int) { Sim.delay(300) }
   fn show_safe(self, _volts: F64) { Sim.delay(300) }
 }
 
@@ -283,4 +290,107 @@ test "whatever fails, and however wrong the setup's RC is, a charged cable isn't
 // of two sleeps, a high reading and a low one.
 test "whichever step fails, a charged cable isn't cleared" {
   expect_no_charged_cable_cleared(Setup { ..station, capacitance_farads: 2.5e-7 }, 251ms)
+}
+
+// The confirmed wait's tests use this cable. RC is 1 s, so 500 V needs 2303 ms, and 100 V 694 ms.
+const bench = Setup {
+  capacitance_farads: 1e-6,
+  bleed_ohms: 1e6,
+  safe_volts: 50.0,
+  probe_max_volts: 1000.0,
+}
+
+const three_lows = Confirmation { count: 3, gap_ms: 500 }
+
+fn record_of(volts: Volts, readings: u64, slept_ms: Int) -> Record {
+  Record { volts, readings, slept_ms }
+}
+
+// The time before each reading, since the one before it.
+fn ScriptedProbe.waits(self) -> List<Int> {
+  List.filled_by(
+    @read_at_ms.size,
+    i => @read_at_ms[i] - if i == 0 { 0 } else { @read_at_ms[i - 1] },
+  )
+}
+
+fn FakePanel.readings(self) -> List<Message> {
+  @shown.filter(message => message is not :countdown(_))
+}
+
+test "a healthy cable is cleared by its third low reading" with Probe = script([40.0, 30.0, 20.0]) {
+  expect wait_until_confirmed(bench, 500.0, three_lows) == record_of(20.0, 3, 3303)
+  expect Probe.waits() == [2303, 500, 500]
+  expect Panel.shown == [
+    :countdown(2303),
+    :countdown(2000),
+    :countdown(1000),
+    :countdown(0),
+    :unconfirmed(40.0, 1, 3),
+    :countdown(500),
+    :countdown(0),
+    :unconfirmed(30.0, 2, 3),
+    :countdown(500),
+    :countdown(0),
+    :safe(20.0),
+  ]
+}
+
+test "the count starts over when the charge comes back"
+    with Probe = script([40.0, 45.0, 100.0, 30.0, 20.0, 10.0]) {
+  expect wait_until_confirmed(bench, 500.0, three_lows) == record_of(10.0, 6, 4997)
+  expect Probe.waits() == [2303, 500, 500, 694, 500, 500]
+  expect Panel.readings() == [
+    :unconfirmed(40.0, 1, 3),
+    :unconfirmed(45.0, 2, 3),
+    :still_charged(100.0),
+    :unconfirmed(30.0, 1, 3),
+    :unconfirmed(20.0, 2, 3),
+    :safe(10.0),
+  ]
+}
+
+test "a low last voltage needs no first wait, and doesn't count as a reading"
+    with Probe = script([5.0, 5.0, 5.0]) {
+  expect wait_until_confirmed(bench, 10.0, three_lows) == record_of(5.0, 3, 1000)
+  expect Probe.waits() == [0, 500, 500]
+}
+
+test "a fault partway through the count ends the call" with Probe = script([1.0]) {
+  (answer, fault) = each(
+    (Probe.read.malformed, Fault.bad_reading),
+    (Probe.read.failed("no contact"), Fault.probe_failed("no contact")),
+    (Probe.read.timed_out, Fault.probe_failed("it gave up on the reading")),
+    (Probe.read.canceled, Fault.interrupted),
+  )
+  Probe.read.answer_next(:volts(40.0))
+  Probe.read.answer_next(:volts(30.0))
+  Probe.read.answer_next(answer)
+  found: Fault? = {
+    _ = wait_until_confirmed(bench, 500.0, three_lows)
+    none
+  } catch e {
+    e
+  }
+
+  expect found == fault
+  expect Probe.read.calls.size == 3
+  expect Panel.readings() == [:unconfirmed(40.0, 1, 3), :unconfirmed(30.0, 2, 3)]
+}
+
+test "a wait that's too long to count ends the confirmed wait, even partway through the count"
+    with Probe = script([40.0, 500.0]) {
+  slow = Setup { ..bench, capacitance_farads: 1e12 }
+  expect wait_until_confirmed(slow, 500.0, three_lows) fails :wait_too_long
+  expect Panel.shown == []
+  expect wait_until_confirmed(slow, 10.0, three_lows) fails :wait_too_long
+  expect Panel.shown.last() == :still_charged(500.0)
+}
+
+test "a gap that's cut short doesn't lead to a reading" with Probe = script([40.0, 30.0, 20.0]) {
+  expect tasks.limit_waits(
+    3302ms,
+    () => wait_until_confirmed(bench, 500.0, three_lows),
+  ) fails :interrupted
+  expect Probe.read.calls.size == 2
 }

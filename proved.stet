@@ -40,6 +40,7 @@ type NoDisplay {}
 NoDisplay is Panel {
   fn show_countdown(self, _ms_left: Int) {}
   fn show_still_charged(self, _volts: F64) {}
+  fn show_unconfirmed(self, _volts: F64, _place: Int, _count: Int) {}
   fn show_safe(self, _volts: F64) {}
 }
 

@@ -46,6 +46,11 @@ impl Panel for Terminal {
         Ok(writeln!(stdout(), "DO NOT UNPLUG: still at {volts} V")?)
     }
 
+    fn show_unconfirmed(&mut self, volts: f64, place: i64, count: i64) -> Result<(), BoxError> {
+        writeln!(stdout(), "DO NOT UNPLUG: {volts} V, {place} of {count}")?;
+        Ok(())
+    }
+
     fn show_safe(&mut self, volts: f64) -> Result<(), BoxError> {
         Ok(writeln!(stdout(), "SAFE: the probe reads {volts} V")?)
     }

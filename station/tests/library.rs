@@ -58,6 +58,7 @@ impl Probe for ScriptedProbe {
 struct RecordingPanel {
     countdown: Vec<i64>,
     still_charged: Vec<f64>,
+    unconfirmed: Vec<(f64, i64, i64)>,
     safe: Vec<f64>,
 }
 
@@ -69,6 +70,11 @@ impl Panel for RecordingPanel {
 
     fn show_still_charged(&mut self, volts: f64) -> Result<(), BoxError> {
         self.still_charged.push(volts);
+        Ok(())
+    }
+
+    fn show_unconfirmed(&mut self, volts: f64, place: i64, count: i64) -> Result<(), BoxError> {
+        self.unconfirmed.push((volts, place, count));
         Ok(())
     }
 
@@ -232,6 +238,7 @@ fn an_error_in_the_probes_driver_ends_the_call() {
 enum Message {
     Countdown(i64),
     StillCharged(f64),
+    Unconfirmed(f64, i64, i64),
     Safe(f64),
 }
 
@@ -267,6 +274,10 @@ impl Panel for BrokenPanel {
 
     fn show_still_charged(&mut self, volts: f64) -> Result<(), BoxError> {
         self.show(Message::StillCharged(volts))
+    }
+
+    fn show_unconfirmed(&mut self, volts: f64, place: i64, count: i64) -> Result<(), BoxError> {
+        self.show(Message::Unconfirmed(volts, place, count))
     }
 
     fn show_safe(&mut self, volts: f64) -> Result<(), BoxError> {
