@@ -39,6 +39,8 @@ pub data Confirmation {
   count: Int where it >= 1,
   // The fewest milliseconds between readings.
   gap_ms: Int where it >= 1,
+  // The most milliseconds that the call may sleep in all.
+  limit_ms: Int where it >= 0,
 }
 
 // How far `wait_until_confirmed` got.
@@ -90,6 +92,9 @@ pub type Fault =
   | interrupted
   // The wait would be over 292 million years, which is more milliseconds than 64 bits can count.
   | wait_too_long
+  // No readings could still clear the cable within the limit, so it has to be grounded. Only
+  // `wait_until_confirmed` gives this.
+  | out_of_time(Record)
 
 Fault is Shown {
   fn text(self) -> Text {
@@ -98,6 +103,8 @@ Fault is Shown {
       :probe_failed(reason) => "the probe failed: {reason}"
       :interrupted => "the wait was interrupted"
       :wait_too_long => "the wait is too long to count in milliseconds"
+      :out_of_time(_) =>
+        "the cable can't be cleared in time: it must be treated as charged, and must be grounded"
     }
   }
 }
@@ -238,7 +245,8 @@ export fn wait_until_safe(setup: Setup, last_volts: Volts) waits -> Volts fails 
 }
 
 // Waits as `wait_until_safe` does, but only clears the cable after `count` low readings in a row,
-// with at least `gap_ms` between readings. After any error, treat the cable as charged.
+// with at least `gap_ms` between readings. It gives up as soon as that can't be done within
+// `limit_ms` of sleep. After any error, treat the cable as charged.
 export fn wait_until_confirmed(
   setup: Setup,
   last_volts: Volts,
@@ -247,6 +255,8 @@ export fn wait_until_confirmed(
   var record = Record { volts: last_volts, readings: 0, slept_ms: 0 }
   var lows = 0, wait = wait_ms(setup, last_volts)
   loop {
+    if not confirmation.has_time(record.slept_ms, wait, lows) { fail :out_of_time(record) }
+
     count_down(wait)
     volts = read_probe(setup.probe_max_volts)
     record = Record { volts, readings: record.readings + 1, slept_ms: record.slept_ms + wait }
@@ -265,6 +275,14 @@ export fn wait_until_confirmed(
     // A low reading's computed wait is zero, which leaves the gap.
     wait = max(confirmation.gap_ms, wait_ms(setup, volts))
   }
+}
+
+// Whether the count would be complete within the limit, if every reading from the end of this wait
+// on were low. An i128 holds the total for any Ints, so one that's too large for an Int is simply
+// over the limit.
+fn Confirmation.has_time(self, slept_ms: Int, wait: Int, lows: Int) -> Bool {
+  gaps = i128(@count) - lows - 1
+  i128(slept_ms) + wait + gaps * @gap_ms <= @limit_ms
 }
 
 spec fn is_latest_voltage(volts: F64, last_volts: F64) -> Bool {

@@ -241,6 +241,9 @@ test message_for {
   :wait_too_long              => "the wait is too long to count in milliseconds"
 }
 
+expect message_for(:out_of_time(record_of(500.0, 3, 6909)))
+  == "the cable can't be cleared in time: it must be treated as charged, and must be grounded"
+
 test "a sleep that's cut short doesn't lead to a reading" with Probe = script([1.0]) {
   expect tasks.limit_waits(9210ms, () => wait_until_safe(station, 5000.0)) fails :interrupted
   expect Probe.read never called
@@ -300,7 +303,7 @@ const bench = Setup {
   probe_max_volts: 1000.0,
 }
 
-const three_lows = Confirmation { count: 3, gap_ms: 500 }
+const three_lows = Confirmation { count: 3, gap_ms: 500, limit_ms: 10_000 }
 
 fn record_of(volts: Volts, readings: u64, slept_ms: Int) -> Record {
   Record { volts, readings, slept_ms }
@@ -319,7 +322,8 @@ fn FakePanel.readings(self) -> List<Message> {
 }
 
 test "a healthy cable is cleared by its third low reading" with Probe = script([40.0, 30.0, 20.0]) {
-  expect wait_until_confirmed(bench, 500.0, three_lows) == record_of(20.0, 3, 3303)
+  confirmation = Confirmation { ..three_lows, limit_ms: each(10_000, 3303) }
+  expect wait_until_confirmed(bench, 500.0, confirmation) == record_of(20.0, 3, 3303)
   expect Probe.waits() == [2303, 500, 500]
   expect Panel.shown == [
     :countdown(2303),
@@ -393,4 +397,69 @@ test "a gap that's cut short doesn't lead to a reading" with Probe = script([40.
     () => wait_until_confirmed(bench, 500.0, three_lows),
   ) fails :interrupted
   expect Probe.read.calls.size == 2
+}
+
+// Returns the record of a confirmed wait that has to give up.
+fn record_on_giving_up(last_volts: Volts, confirmation: Confirmation) -> Record {
+  _ = wait_until_confirmed(bench, last_volts, confirmation) catch :out_of_time(record) {
+    return record
+  }
+
+  panic("the cable was cleared")
+}
+
+test "a limit that's a millisecond short gives up with nothing shown or read"
+    with Probe = script([40.0, 30.0, 20.0]) {
+  confirmation = Confirmation { ..three_lows, limit_ms: 3302 }
+  expect record_on_giving_up(500.0, confirmation) == record_of(500.0, 0, 0)
+  expect Panel.shown == []
+  expect Probe.read never called
+}
+
+test "the time that the display takes doesn't count toward the limit"
+    with Probe = script([40.0, 30.0, 20.0]), Panel = SlowPanel {} {
+  confirmation = Confirmation { ..three_lows, limit_ms: 3303 }
+  expect wait_until_confirmed(bench, 500.0, confirmation) == record_of(20.0, 3, 3303)
+  expect Probe.waits() == [2303 + 4 * 300, 500 + 3 * 300, 500 + 3 * 300]
+}
+
+test "it gives up on a cable with an open bleed resistor"
+    with Probe = script(List.filled(9, 500.0)) {
+  expect record_on_giving_up(500.0, three_lows) == record_of(500.0, 3, 6909)
+  expect Probe.waits() == [2303, 2303, 2303]
+  expect Panel.readings() == List.filled(3, Message.still_charged(500.0))
+  expect Panel.shown.last() == :still_charged(500.0)
+}
+
+test "it gives up on a cable that's stuck at the threshold"
+    with Probe = script(List.filled(9, 50.0)) {
+  confirmation = Confirmation { ..three_lows, limit_ms: 5000 }
+  expect record_on_giving_up(500.0, confirmation) == record_of(50.0, 4, 3803)
+  expect Probe.waits() == [2303, 500, 500, 500]
+  expect Panel.readings() == List.filled(4, Message.still_charged(50.0))
+}
+
+const one_look = Confirmation { count: 1, gap_ms: 500, limit_ms: 0 }
+
+test "a limit of zero allows one reading, which may clear the cable" with Probe = script([5.0]) {
+  expect wait_until_confirmed(bench, 10.0, one_look) == record_of(5.0, 1, 0)
+  expect Panel.shown == [:countdown(0), :safe(5.0)]
+}
+
+test "a high reading is shown before giving up" with Probe = script([60.0]) {
+  expect record_on_giving_up(10.0, one_look) == record_of(60.0, 1, 0)
+  expect Panel.shown == [:countdown(0), :still_charged(60.0)]
+}
+
+test "a total that's too large to count gives up at once" with Probe = script([]) {
+  most = Int.max_value()
+  (count, gap_ms) = each((1 << 62, 1 << 62), (most, most), (2, most), (most, 1), (5, 1 << 62))
+  confirmation = Confirmation { count, gap_ms, limit_ms: most }
+  expect record_on_giving_up(500.0, confirmation) == record_of(500.0, 0, 0)
+  expect Panel.shown == []
+}
+
+test "so does one that only grows too large after a reading" with Probe = script([500.0]) {
+  confirmation = Confirmation { count: 1, gap_ms: Int.max_value(), limit_ms: Int.max_value() }
+  expect record_on_giving_up(500.0, confirmation) == record_of(500.0, 1, 2303)
 }
