@@ -463,3 +463,124 @@ test "so does one that only grows too large after a reading" with Probe = script
   confirmation = Confirmation { count: 1, gap_ms: Int.max_value(), limit_ms: Int.max_value() }
   expect record_on_giving_up(500.0, confirmation) == record_of(500.0, 1, 2303)
 }
+
+// What the operator and the station get from a confirmed wait.
+data Outcome { is_cleared: Bool, record: Record, waits: List<Int>, shown: List<Message> }
+
+// A plain model of the confirmed wait on `bench`, from the words of its ticket.
+fn modeled(last_volts: Volts, confirmation: Confirmation, readings: [Volts]) -> Outcome {
+  var taken = List<Volts>(), waits = List<Int>(), shown = List<Message>(), is_cleared = false
+  var wait = modeled_wait(last_volts)
+  while not is_cleared {
+    still_needed = confirmation.count - lows_in_a_row(taken + [0.0])
+    if waits.sum() + wait + still_needed * confirmation.gap_ms > confirmation.limit_ms { break }
+
+    volts = readings[taken.size]
+    waits.push(wait)
+    taken.push(volts)
+    if volts >= 50.0 {
+      shown.push(:still_charged(volts))
+      wait = max(confirmation.gap_ms, modeled_wait(volts))
+    } else if lows_in_a_row(taken) < confirmation.count {
+      shown.push(:unconfirmed(volts, lows_in_a_row(taken), confirmation.count))
+      wait = confirmation.gap_ms
+    } else {
+      shown.push(:safe(volts))
+      is_cleared = true
+    }
+  }
+
+  record = record_of(taken.last() else last_volts, u64(taken.size), waits.sum())
+  Outcome { is_cleared, record, waits, shown }
+}
+
+fn modeled_wait(volts: Volts) -> Int {
+  if volts < 50.0 { return 0 }
+  exact.wait_ms(1e-6, 1e6, volts, 50.0).to_int() else panic("it's a few seconds")
+}
+
+fn lows_in_a_row(readings: [Volts]) -> Int {
+  readings.size - 1 - (readings.find_last_where(volts => volts >= 50.0) else -1)
+}
+
+fn observed(last_volts: Volts, confirmation: Confirmation, readings: [Volts]) -> Outcome {
+  var probe = script(copy readings), panel = FakePanel {}
+  (is_cleared, record) = with Probe = edit probe, Panel = edit panel {
+    (true, wait_until_confirmed(bench, last_volts, confirmation)) catch :out_of_time(record) {
+      (false, record)
+    }
+  }
+
+  Outcome { is_cleared, record, waits: probe.waits(), shown: panel.readings() }
+}
+
+table Level  | volts: Volts {
+  dead       | 0.0
+  low        | 12.0
+  just_under | 49.99999999999999
+  threshold  | 50.0
+  high       | 100.0
+  full_scale | 1000.0
+}
+
+type SmallCount = Int where 1 <= it <= 4
+
+test "the confirmed wait agrees with a plain model" (
+  last: Level,
+  levels: [Level; 8],
+  count: SmallCount,
+  gap: u8,
+  limit: u16,
+) {
+  confirmation = Confirmation { count, gap_ms: Int(gap) * 4 + 1, limit_ms: Int(limit) / 4 }
+  readings = levels.map(level => level.volts) + List.filled(count, Level.dead.volts)
+  expect observed(last.volts, confirmation, readings) == modeled(last.volts, confirmation, readings)
+}
+
+test "a limit changes nothing if the readings fit in it, and a millisecond less gives up" (
+  last: Level,
+  levels: [Level; 5],
+  count: SmallCount,
+  gap: u8,
+) {
+  no_limit = Confirmation { count, gap_ms: Int(gap) * 4 + 1, limit_ms: Int.max_value() }
+  readings = levels.map(level => level.volts) + List.filled(count, Level.dead.volts)
+  whole = observed(last.volts, no_limit, readings)
+  needed = whole.waits.sum()
+  expect whole.is_cleared
+  expect observed(last.volts, Confirmation { ..no_limit, limit_ms: needed }, readings) == whole
+  if needed == 0 { return }
+
+  cut = observed(last.volts, Confirmation { ..no_limit, limit_ms: needed - 1 }, readings)
+  expect not cut.is_cleared
+  expect cut.waits.sum() < needed and cut.waits == whole.waits[..cut.waits.size]
+}
+
+test "dips that are fewer than the count don't clear a stuck cable"
+    with Probe = script(List.filled_by(30, i => if i % 3 == 0 { 51.0 } else { 49.9 })) {
+  expect record_on_giving_up(51.0, three_lows) == record_of(51.0, 19, 9020)
+  expect Panel.show_safe never called
+}
+
+test "whichever step fails, the confirmed wait clears no charged cable, and keeps to its limit" {
+  setup = Setup { ..station, capacitance_farads: 2e-7 }
+  confirmation = Confirmation { count: 2, gap_ms: 100, limit_ms: 2000 }
+
+  // The first cable gives a high reading and two low ones, and the second is too slow.
+  cable = SimulatedCable { time_constant: each(201ms, 5s), start: Clock.monotonic() }
+  with Probe = cable {
+    is_cleared = simulate(
+      () => {
+        _ = wait_until_confirmed(setup, 5000.0, confirmation)
+        true
+      } catch _ {
+        false
+      }
+    )
+    expect Timer.sleep.calls.sum(call => call.args.time.ms()) <= 2000
+    expect Panel.show_safe.calls.size == if is_cleared { 1 } else { 0 }
+    if is_cleared {
+      expect cable.volts() < 50.0 and Panel.show_unconfirmed called
+    }
+  }
+}
