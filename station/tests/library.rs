@@ -7,7 +7,10 @@ use std::task::Poll;
 use std::thread;
 use std::time::{Duration, Instant};
 use stet_discharge::stet::{block_on, BoxError, Error, ErrorKind};
-use stet_discharge::{wait_ms, wait_until_safe, Fault, Panel, Probe, ProbeRead, Setup};
+use stet_discharge::{
+    wait_ms, wait_until_confirmed, wait_until_safe, Confirmation, Fault, Panel, Probe, ProbeRead,
+    Record, Setup,
+};
 
 // RC is 10 ms, so 5000 V needs 47 ms, and 500 V needs 24 ms.
 const SETUP: Setup = Setup {
@@ -385,6 +388,10 @@ fn bad_arguments_are_refused_before_anything_runs() {
             "{setup:?} {volts}"
         );
         assert!(probe.reads() == 0 && panel.countdown.is_empty());
+
+        let (outcome, panel) = confirm(&setup, volts, &THREE_LOWS, &probe);
+        assert!(is_refusal(outcome.unwrap_err()), "{setup:?} {volts}");
+        assert!(probe.reads() == 0 && panel.countdown.is_empty());
     }
 }
 
@@ -439,4 +446,241 @@ fn cables_that_wait_at_the_same_time_keep_their_own_readings() {
             });
         }
     });
+}
+
+// RC is 1 s, so 500 V needs 2303 ms.
+const BENCH: Setup = Setup {
+    capacitance_farads: 1e-6,
+    ..SETUP
+};
+
+const THREE_LOWS: Confirmation = Confirmation {
+    count: 3,
+    gap_ms: 500,
+    limit_ms: 10_000,
+};
+
+// For tests that needn't take seconds.
+const QUICK: Confirmation = Confirmation {
+    count: 3,
+    gap_ms: 5,
+    limit_ms: 100,
+};
+
+fn confirm(
+    setup: &Setup,
+    last_volts: f64,
+    confirmation: &Confirmation,
+    probe: &impl Probe,
+) -> (Result<Record, Error<Fault>>, RecordingPanel) {
+    let mut panel = RecordingPanel::default();
+    let call = wait_until_confirmed(setup, last_volts, confirmation, &mut panel, probe);
+    (block_on(call), panel)
+}
+
+fn record(volts: f64, readings: u64, slept_ms: i64) -> Record {
+    Record {
+        volts,
+        readings,
+        slept_ms,
+    }
+}
+
+/// Takes 100 ms to show anything.
+#[derive(Default)]
+struct SlowPanel {
+    given: Vec<Message>,
+}
+
+impl SlowPanel {
+    fn show(&mut self, message: Message) -> Result<(), BoxError> {
+        self.given.push(message);
+        thread::sleep(Duration::from_millis(100));
+        Ok(())
+    }
+}
+
+impl Panel for SlowPanel {
+    fn show_countdown(&mut self, ms_left: i64) -> Result<(), BoxError> {
+        self.show(Message::Countdown(ms_left))
+    }
+
+    fn show_still_charged(&mut self, volts: f64) -> Result<(), BoxError> {
+        self.show(Message::StillCharged(volts))
+    }
+
+    fn show_unconfirmed(&mut self, volts: f64, place: i64, count: i64) -> Result<(), BoxError> {
+        self.show(Message::Unconfirmed(volts, place, count))
+    }
+
+    fn show_safe(&mut self, volts: f64) -> Result<(), BoxError> {
+        self.show(Message::Safe(volts))
+    }
+}
+
+#[test]
+fn a_healthy_cable_is_confirmed_at_exactly_the_limit_on_a_slow_display() {
+    let confirmation = Confirmation {
+        limit_ms: 3303,
+        ..THREE_LOWS
+    };
+    let probe = ScriptedProbe::reading(&[40.0, 30.0, 20.0]);
+    let mut panel = SlowPanel::default();
+    let start = Instant::now();
+    let call = wait_until_confirmed(&BENCH, 500.0, &confirmation, &mut panel, &probe);
+
+    assert_eq!(block_on(call).unwrap(), record(20.0, 3, 3303));
+    assert_eq!(
+        panel.given,
+        [
+            Message::Countdown(2303),
+            Message::Countdown(2000),
+            Message::Countdown(1000),
+            Message::Countdown(0),
+            Message::Unconfirmed(40.0, 1, 3),
+            Message::Countdown(500),
+            Message::Countdown(0),
+            Message::Unconfirmed(30.0, 2, 3),
+            Message::Countdown(500),
+            Message::Countdown(0),
+            Message::Safe(20.0),
+        ]
+    );
+    let read_at = probe.read_at.borrow();
+    assert!(read_at[0] - start >= Duration::from_millis(2303 + 400));
+    assert!(read_at[1] - read_at[0] >= Duration::from_millis(500 + 300));
+    assert!(read_at[2] - read_at[1] >= Duration::from_millis(500 + 300));
+}
+
+#[test]
+fn giving_up_returns_the_record_and_says_to_ground_the_cable() {
+    let probe = ScriptedProbe::reading(&[500.0; 9]);
+    let (outcome, panel) = confirm(&SETUP, 500.0, &QUICK, &probe);
+    let error = outcome.unwrap_err();
+    assert_eq!(
+        error.to_string(),
+        "the cable can't be cleared in time: it must be treated as charged, and must be grounded"
+    );
+    assert_eq!(error.failed(), Some(Fault::OutOfTime(record(500.0, 3, 72))));
+    assert_eq!(panel.still_charged, [500.0; 3]);
+    assert!(panel.safe.is_empty());
+}
+
+#[test]
+fn an_impossible_reading_partway_through_the_count_is_a_fault() {
+    for bad in [-1.0, f64::NAN, f64::NEG_INFINITY, 1000.1] {
+        let probe = ScriptedProbe::reading(&[40.0, 30.0, bad, 1.0]);
+        let (outcome, panel) = confirm(&SETUP, 500.0, &QUICK, &probe);
+        assert_eq!(outcome.unwrap_err().failed(), Some(Fault::BadReading));
+        assert_eq!(probe.reads(), 3);
+        assert_eq!(panel.unconfirmed, [(40.0, 1, 3), (30.0, 2, 3)]);
+        assert!(panel.safe.is_empty());
+    }
+}
+
+#[test]
+fn an_error_from_the_panel_ends_the_confirmed_wait_at_that_message() {
+    // Each message of a whole run, and how many readings have been taken by then.
+    let steps = [
+        (Message::Countdown(24), 0),
+        (Message::Countdown(0), 0),
+        (Message::StillCharged(50.0), 1),
+        (Message::Countdown(5), 1),
+        (Message::Countdown(0), 1),
+        (Message::Unconfirmed(40.0, 1, 3), 2),
+        (Message::Countdown(5), 2),
+        (Message::Countdown(0), 2),
+        (Message::Unconfirmed(30.0, 2, 3), 3),
+        (Message::Countdown(5), 3),
+        (Message::Countdown(0), 3),
+        (Message::Safe(20.0), 4),
+    ];
+    let messages = steps.map(|(message, _)| message);
+
+    for (at, (_, reads)) in steps.into_iter().enumerate() {
+        let probe = ScriptedProbe::reading(&[50.0, 40.0, 30.0, 20.0]);
+        let mut panel = BrokenPanel::new(at, || Err("no display".into()));
+        let call = wait_until_confirmed(&SETUP, 500.0, &QUICK, &mut panel, &probe);
+
+        let outcome = block_on(call);
+        let Err(Error::Call(error)) = outcome else {
+            panic!("message {at}: {outcome:?}")
+        };
+        assert_eq!(error.kind, ErrorKind::Aborted);
+        assert_eq!(error.cause.unwrap().to_string(), "no display");
+        assert_eq!(panel.given, messages[..=at]);
+        assert_eq!(probe.reads(), reads);
+    }
+}
+
+#[test]
+fn a_count_a_gap_or_a_limit_thats_too_small_is_refused_before_anything_runs() {
+    let least = i64::MIN;
+    for (count, gap_ms, limit_ms) in [
+        (0, 500, 10_000),
+        (3, 0, 10_000),
+        (3, 500, -1),
+        (least, 500, 10_000),
+        (3, least, 10_000),
+        (3, 500, least),
+    ] {
+        let confirmation = Confirmation {
+            count,
+            gap_ms,
+            limit_ms,
+        };
+        let probe = ScriptedProbe::reading(&[1.0; 3]);
+        let (outcome, panel) = confirm(&BENCH, 500.0, &confirmation, &probe);
+        let Err(Error::Call(error)) = outcome else {
+            panic!("{confirmation:?}: {outcome:?}")
+        };
+        assert_eq!(error.kind, ErrorKind::InvalidArgument);
+        assert!(probe.reads() == 0 && panel.countdown.is_empty());
+    }
+}
+
+#[test]
+fn the_largest_settings_give_up_at_once() {
+    for huge in [1 << 62, i64::MAX] {
+        let confirmation = Confirmation {
+            count: huge,
+            gap_ms: huge,
+            limit_ms: i64::MAX,
+        };
+        let probe = ScriptedProbe::reading(&[1.0]);
+        let (outcome, panel) = confirm(&BENCH, 500.0, &confirmation, &probe);
+        let fault = outcome.unwrap_err().failed();
+        assert_eq!(fault, Some(Fault::OutOfTime(record(500.0, 0, 0))));
+        assert!(probe.reads() == 0 && panel.countdown.is_empty());
+    }
+}
+
+#[test]
+fn the_station_can_drop_the_call_partway_through_the_count() {
+    // It's dropped during an hour's gap, and then while the probe is silent.
+    for (gap_ms, reads) in [(3_600_000, 1), (1, 2)] {
+        let confirmation = Confirmation {
+            count: 2,
+            gap_ms,
+            limit_ms: i64::MAX,
+        };
+        let probe = ScriptedProbe::reading(&[40.0]);
+        let mut panel = RecordingPanel::default();
+        block_on(async {
+            let call = wait_until_confirmed(&SETUP, 0.0, &confirmation, &mut panel, &probe);
+            let mut call = pin!(call);
+            poll_fn(|context| {
+                assert!(call.as_mut().poll(context).is_pending());
+                if probe.reads() < reads {
+                    Poll::Pending
+                } else {
+                    Poll::Ready(())
+                }
+            })
+            .await
+        });
+        assert_eq!(probe.reads(), reads);
+        assert_eq!(panel.unconfirmed, [(40.0, 1, 2)]);
+        assert!(panel.safe.is_empty());
+    }
 }
