@@ -196,6 +196,7 @@ export fn wait_until_safe(setup: Setup, last_volts: Volts) waits -> Volts fails 
   claim never panics except ["deep recursion"]
 
   // It only fails for a cause, and the fault names that cause.
+  claim never fails :out_of_time(_)
   claim (fails :bad_reading) == (Probe.read returned :malformed)
   claim (fails :wait_too_long) == (wait_ms failed _)
   claim (fails :probe_failed(_))
@@ -252,10 +253,128 @@ export fn wait_until_confirmed(
   last_volts: Volts,
   confirmation: Confirmation,
 ) waits -> Record fails Fault {
+  // The cable is only cleared if the latest `count` readings were all valid and low. The last of
+  // them is the one that's shown.
+  claim before Panel.show_safe(shown) {
+    reads = Probe.read.calls
+    reads.size >= confirmation.count
+      and is_latest_voltage(shown, last_volts)
+      and every i in reads.size - confirmation.count..reads.size { is_low(reads[i].result, setup) }
+  }
+
+  claim if succeeds { Panel.show_safe(result.volts) called } else { Panel.show_safe never called }
+
+  // At least the gap is slept between any two readings.
+  claim before Probe.read {
+    after Probe.read returned _ { slept_micros() >= confirmation.gap_ms * 1000 }
+  }
+
+  // No sleep takes the total over the limit.
+  claim before Timer.sleep(time) {
+    slept_micros() + time.micros() <= confirmation.limit_ms * 1000
+  }
+
+  // So there's a limit on the readings too, and the call can't go on forever.
+  claim before Probe.read {
+    Probe.read.calls.size * confirmation.gap_ms <= confirmation.limit_ms
+  }
+
+  // No wait is shortened: each reading follows a whole countdown of its own, of the time that's
+  // due.
+  claim before Probe.read(max_volts) {
+    max_volts == setup.probe_max_volts
+      and count_down.calls.size == Probe.read.calls.size + 1
+      and last count_down returned _
+  }
+
+  claim before count_down(ms) {
+    last wait_ms returned computed and ms == wait_due(computed, confirmation)
+  }
+
+  // One wait is worked out for each voltage, once that has been shown.
+  claim before wait_ms(used, from) {
+    identical(used, setup)
+      and is_latest_voltage(from, last_volts)
+      and wait_ms.calls.size == Probe.read.calls.size
+      and readings_shown() == Probe.read.calls.size
+  }
+
+  claim before count_down { wait_ms.calls.size == Probe.read.calls.size + 1 }
+
+  // It starts a wait only if low readings from then on would complete the count within the limit,
+  // and it gives up only if they wouldn't, without starting that wait.
+  claim before count_down(ms) {
+    lows_in_a_row(setup) < confirmation.count and can_still_clear(ms, setup, confirmation)
+  }
+
+  claim if fails :out_of_time(_) {
+    count_down.calls.size == Probe.read.calls.size
+      and wait_ms.calls.size == Probe.read.calls.size + 1
+      and last wait_ms returned computed
+      and not can_still_clear(wait_due(computed, confirmation), setup, confirmation)
+  }
+
+  claim succeeds == (lows_in_a_row(setup) >= confirmation.count)
+
+  // Each reading gets one message, straight away, and nothing is shown after the verdict.
+  claim before Panel.show_still_charged(shown) {
+    is_unshown_reading(shown) and shown >= setup.safe_volts
+  }
+
+  claim before Panel.show_unconfirmed(shown, place, count) {
+    is_unshown_reading(shown)
+      and place == lows_in_a_row(setup)
+      and 0 < place < count
+      and count == confirmation.count
+  }
+
+  claim before Panel.show_safe(shown) { is_unshown_reading(shown) }
+  claim after Panel.show_safe returned _ { readings_shown() == 0 and count_down never called }
+
+  // The record is true.
+  claim if succeeds { is_true_record(result, last_volts) }
+  claim if fails :out_of_time(record) { is_true_record(record, last_volts) }
+
+  // It goes on only while every reading is valid. Its other faults have the same causes as
+  // `wait_until_safe`'s.
+  claim before count_down {
+    every Probe.read returned answer { answer is :volts(_) }
+  }
+
+  claim (fails :bad_reading) == (Probe.read returned :malformed)
+  claim (fails :wait_too_long) == (wait_ms failed _)
+  claim (fails :probe_failed(_))
+    == any Probe.read returned answer { answer is not (:volts(_) | :malformed | :canceled) }
+
+  claim every Probe.read returned answer {
+    if answer is :failed(reason) { fails :probe_failed(reason) }
+  }
+
+  claim (fails :interrupted) == (is_sleep_cut_short() or Probe.read returned :canceled)
+  claim never panics except ["deep recursion"]
+
   var record = Record { volts: last_volts, readings: 0, slept_ms: 0 }
   var lows = 0, wait = wait_ms(setup, last_volts)
   loop {
-    if not confirmation.has_time(record.slept_ms, wait, lows) { fail :out_of_time(record) }
+    invariant 0 <= lows < confirmation.count and lows <= record.readings
+    invariant record.readings == Probe.read.calls.size
+    invariant count_down.calls.size == record.readings
+    invariant wait_ms.calls.size == record.readings + 1
+    invariant readings_shown() == record.readings
+    invariant record.slept_ms * 1000 == slept_micros()
+    invariant 0 <= record.slept_ms <= confirmation.limit_ms and wait >= 0
+    invariant if record.readings > 0 { wait >= confirmation.gap_ms }
+    invariant record.readings <= record.slept_ms + 1
+    invariant (record.readings - 1) * confirmation.gap_ms <= record.slept_ms
+    invariant is_latest_voltage(record.volts, last_volts)
+    invariant lows == lows_in_a_row(setup)
+    invariant last wait_ms returned computed and wait == wait_due(computed, confirmation)
+    invariant after Probe.read returned _ { slept_micros() >= 0 }
+    invariant every i in Probe.read.calls.size - lows..Probe.read.calls.size {
+      is_low(Probe.read.calls[i].result, setup)
+    }
+
+    if not confirmation.has_time(record.slept_ms, wait, lows) { fail Fault.out_of_time(record) }
 
     count_down(wait)
     volts = read_probe(setup.probe_max_volts)
@@ -283,6 +402,45 @@ export fn wait_until_confirmed(
 fn Confirmation.has_time(self, slept_ms: Int, wait: Int, lows: Int) -> Bool {
   gaps = i128(@count) - lows - 1
   i128(slept_ms) + wait + gaps * @gap_ms <= @limit_ms
+}
+
+spec fn is_low(answer: Probe.read?, setup: Setup) -> Bool {
+  answer is some(:volts(volts)) and 0.0 <= volts < setup.safe_volts
+}
+
+spec fn lows_in_a_row(setup: Setup) -> Int {
+  reads = Probe.read.calls
+  reads.size - 1 - (reads.find_last_where(call => not is_low(call.result, setup)) else -1)
+}
+
+spec fn wait_due(computed: Int, confirmation: Confirmation) -> Int {
+  if Probe.read called { max(computed, confirmation.gap_ms) } else { computed }
+}
+
+// The quickest way to clear the cable from here is this wait, and then only low readings.
+spec fn can_still_clear(wait: Int, setup: Setup, confirmation: Confirmation) -> Bool {
+  gaps = confirmation.count - (lows_in_a_row(setup) + 1)
+  slept_micros() + (wait + gaps * confirmation.gap_ms) * 1000 <= confirmation.limit_ms * 1000
+}
+
+spec fn readings_shown() -> Int {
+  Panel.show_still_charged.calls.size
+    + Panel.show_unconfirmed.calls.size
+    + Panel.show_safe.calls.size
+}
+
+// Whether this is the latest reading, the only one with no message, and no countdown came after it.
+spec fn is_unshown_reading(shown: F64) -> Bool {
+  last Probe.read returned :volts(volts)
+    and volts == shown
+    and readings_shown() == Probe.read.calls.size - 1
+    and count_down.calls.size == Probe.read.calls.size
+}
+
+spec fn is_true_record(record: Record, last_volts: F64) -> Bool {
+  is_latest_voltage(record.volts, last_volts)
+    and record.readings == Probe.read.calls.size
+    and record.slept_ms * 1000 == slept_micros()
 }
 
 spec fn is_latest_voltage(volts: F64, last_volts: F64) -> Bool {

@@ -1,7 +1,10 @@
 // Proves that the checks on what comes in from Rust let every valid value through. The claims in
 // discharge.stet can't say that, since they only see the values that got in. This file isn't built.
 
-import ./discharge { Panel, Positive, Probe, Setup, Volts, wait_ms, wait_until_safe }
+import ./discharge {
+  Confirmation, Panel, Positive, Probe, Setup, Volts, wait_ms, wait_until_confirmed,
+  wait_until_safe,
+}
 
 // A probe that reports its voltage whenever SPEC.md allows that reading.
 type SteadyProbe { volts: F64 }
@@ -51,5 +54,21 @@ pub fn pass_any_valid_arguments(setup: Setup, volts: Volts, reading: F64) {
   _ = wait_ms(setup, volts) catch _ {}
   with Probe = SteadyProbe { volts: reading }, Panel = NoDisplay {} {
     _ = wait_until_safe(setup, volts) catch _ {}
+  }
+}
+
+pub fn pass_any_valid_confirmation(
+  setup: Setup,
+  volts: Volts,
+  count: Int,
+  gap_ms: Int,
+  limit_ms: Int,
+  reading: F64,
+) {
+  claim never panics except ["deep recursion"]
+
+  if count < 1 or gap_ms < 1 or limit_ms < 0 { return }
+  with Probe = SteadyProbe { volts: reading }, Panel = NoDisplay {} {
+    _ = wait_until_confirmed(setup, volts, Confirmation { count, gap_ms, limit_ms }) catch _ {}
   }
 }
