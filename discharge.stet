@@ -464,6 +464,7 @@ fn count_down(ms: Int) {
 
   claim if succeeds { slept_micros() == ms * 1000 }
   claim fails == is_sleep_cut_short()
+  claim if fails { fails :interrupted }
 
   // The operator is shown exactly the time that's still to be slept, so 0 only once it's all over.
   claim before Panel.show_countdown(shown) {
