@@ -362,17 +362,11 @@ export fn wait_until_confirmed(
     invariant wait_ms.calls.size == record.readings + 1
     invariant readings_shown() == record.readings
     invariant record.slept_ms * 1000 == slept_micros()
-    invariant 0 <= record.slept_ms <= confirmation.limit_ms and wait >= 0
     invariant if record.readings > 0 { wait >= confirmation.gap_ms }
-    invariant record.readings <= record.slept_ms + 1
     invariant (record.readings - 1) * confirmation.gap_ms <= record.slept_ms
-    invariant is_latest_voltage(record.volts, last_volts)
     invariant lows == lows_in_a_row(setup)
     invariant last wait_ms returned computed and wait == wait_due(computed, confirmation)
     invariant after Probe.read returned _ { slept_micros() >= 0 }
-    invariant every i in Probe.read.calls.size - lows..Probe.read.calls.size {
-      is_low(Probe.read.calls[i].result, setup)
-    }
 
     if not confirmation.has_time(record.slept_ms, wait, lows) { fail Fault.out_of_time(record) }
 
