@@ -1,6 +1,13 @@
 # discharge
 
-A library for a cable test station's Rust program. It works out how long a cable's charge needs to decay, sleeps for that long while the operator sees a countdown, and reads the station's probe. A reading below the safe voltage clears the cable, and a higher one extends the wait.
+A library for a cable test station's Rust program. It works out how long a cable's charge needs to decay, sleeps for that long while the operator sees a countdown, and reads the station's probe. A reading is *low* if it's below the safe voltage, and a high one extends the wait.
+
+## Which call to use
+**Use `wait_until_confirmed` wherever an operator will unplug the cable.** It needs several low readings in a row, some time apart, and it gives up on a cable that won't discharge, so that someone can be told to ground it.
+
+`wait_until_safe` is for stations that already rely on it. One low reading clears the cable, even a noisy dip, and it has no limit, so it waits forever on an open bleed resistor.
+
+**A detached probe still fools both.** If it has come off the cable and reads 0 V, the cable is cleared. Confirming also only makes noise less likely to clear a cable, since as many dips in a row as the count will still do it.
 
 ## Try it
 Build the crate, and run the small station in station/, which discharges a simulated cable from 5000 V:
@@ -19,11 +26,31 @@ It prints something like this:
     DO NOT UNPLUG: next reading in 0.004 s
     SAFE: the probe reads 49.7 V
 
+That's `wait_until_safe`. To see the confirmed wait, on a healthy cable and then with an open bleed resistor:
+
+    cargo run --manifest-path station/Cargo.toml -- --confirmed 500
+    cargo run --manifest-path station/Cargo.toml -- --open-resistor 500
+
+The first ends something like this:
+
+    DO NOT UNPLUG: 21.3 V, 1 of 3
+    DO NOT UNPLUG: next reading in 0.500 s
+    DO NOT UNPLUG: 8.3 V, 2 of 3
+    DO NOT UNPLUG: next reading in 0.500 s
+    SAFE: the probe reads 3.2 V
+    record: 3.2 V, 4 readings, 2652 ms slept
+
+And the second:
+
+    DO NOT UNPLUG: still at 500 V
+    record: 500 V, 3 readings, 3456 ms slept
+    DO NOT UNPLUG: the cable can't be cleared in time: it must be treated as charged, and must be grounded
+
 ## Use it
 Add `stet_discharge = { path = "dist/rust" }` to your dependencies. Implement `Probe` for your meter and `Panel` for your display, as station/src/main.rs does. Then, on any executor:
 
 ```rust
-use stet_discharge::{stet, wait_until_safe, Fault, Panel, Probe, Setup};
+use stet_discharge::{stet, wait_until_confirmed, Confirmation, Fault, Panel, Probe, Setup};
 
 async fn after_test(panel: &mut impl Panel, probe: &impl Probe) -> Result<(), stet::Error<Fault>> {
     let setup = Setup {
@@ -32,21 +59,53 @@ async fn after_test(panel: &mut impl Panel, probe: &impl Probe) -> Result<(), st
         safe_volts: 50.0,
         probe_max_volts: 1000.0,
     };
-    let reading = wait_until_safe(&setup, 5000.0, panel, probe).await?;
-    println!("cleared at {reading} V");
+    let confirmation = Confirmation {
+        count: 3,
+        gap_ms: 500,
+        limit_ms: 30_000,
+    };
+    let record = wait_until_confirmed(&setup, 5000.0, &confirmation, panel, probe).await?;
+    println!("cleared at {} V", record.volts);
     Ok(())
 }
 ```
 
-- **After any error, treat the cable as charged, and tell the operator yourself.** The library shows no error, so the display keeps its last message. That may be a countdown of 0, or the previous cable's verdict if you haven't cleared it. A reading that's negative, not finite or above the probe's range gives `Fault::BadReading`. Impossible arguments, such as a safe voltage above the probe's range, are refused before anything runs.
+- `count` is how many low readings in a row clear the cable, and `gap_ms` is the fewest milliseconds between readings. Each has to be 1 or more. A high reading starts the count over, and is followed by the gap or its own computed wait, whichever is longer.
+- `limit_ms`, 0 or more, is the most that the call may sleep in all. Time spent in your display or probe doesn't count. As soon as no readings could clear the cable within it, the call ends with `Fault::OutOfTime`, whose text says to ground the cable. That may be before anything is shown or read.
+- Success and `OutOfTime` both give you a `Record`: the latest voltage, the number of readings taken and the milliseconds slept.
+- `wait_until_safe(&setup, 5000.0, panel, probe)` takes no `Confirmation`, and returns just the reading.
+
+For both waits:
+
+- **After any error, treat the cable as charged, and tell the operator yourself.** The library shows no error, so the display keeps its last message. That may be a countdown of 0, or the previous cable's verdict if you haven't cleared it. A reading that's negative, not finite or above the probe's range gives `Fault::BadReading`, so an open bleed resistor that leaves a cable above that range may give it in place of `OutOfTime`. Impossible arguments, such as a safe voltage above the probe's range, are refused before anything runs.
 - **A probe that gives no reading is `Fault::ProbeFailed`,** whether its driver answers `Failed`, `TimedOut` or `Canceled`. If it answers `Malformed`, that's a `BadReading`.
-- **An error from your `Panel` or `Probe` ends the call at once.** You get `stet::Error::Call`, whose `kind` is `Aborted` and whose `cause` is your error. Nothing more is shown or read. That goes for `show_safe` too: the reading was low, but the call returns the error and not the reading. If the wait should go on without a display, have `show_countdown` and `show_still_charged` return `Ok`.
-- **The call has no time limit.** It keeps waiting on a cable that doesn't discharge, or a probe that doesn't answer. Drop the future to give up.
-- **It believes a plausible reading.** A probe that has come off the cable and reads 0 V will clear it, once the computed wait is over. So will one noisy reading that dips below the threshold.
+- **An error from your `Panel` or `Probe` ends the call at once.** You get `stet::Error::Call`, whose `kind` is `Aborted` and whose `cause` is your error. Nothing more is shown or read. That goes for `show_safe` too: the reading was low, but the call returns the error and not the reading. If the wait should go on without a display, have `show_countdown`, `show_still_charged` and `show_unconfirmed` return `Ok`.
+- **Timing out a silent probe is its driver's job.** Both calls wait for as long as it takes to answer. Drop the future to give up on either, at any point.
 - `wait_ms(&setup, volts)` gives just the computed wait, which is R × C × ln(volts / safe_volts), rounded up to a whole millisecond.
 
+## Updating a station that was written before the confirmed wait
+`wait_until_safe` and `wait_ms` behave as before, but up to three changes are needed to keep building:
+1. Add `show_unconfirmed` to each `Panel`. Only the confirmed wait calls it, for a low reading that doesn't complete the count. Make sure that nobody could take it for the verdict:
+   ```rust
+   fn show_unconfirmed(&mut self, volts: f64, place: i64, count: i64) -> Result<(), stet::BoxError> {
+       println!("DO NOT UNPLUG: {volts} V, {place} of {count}");
+       Ok(())
+   }
+   ```
+2. If you list every case of `Fault`, as in a `match`, add `Fault::OutOfTime(record)`. Only the confirmed wait gives it.
+3. `Fault` can now hold a voltage, so it's no longer `Eq`, `Hash`, `PartialOrd` or `Ord`. `==` still works. Take those derives off any type of yours that holds one, and to sort faults or use them as keys, use their text.
+
 ## How it's checked
-**Proved of the wait and the verdict,** for all inputs and all that the probe can answer:
+**Proved of `wait_until_confirmed`,** for all inputs and all that the probe can answer:
+- A cable is declared safe only if its latest readings, as many as the count, were all valid and low. The first such run does clear it, and nothing is shown after that.
+- At least the gap is slept between any two readings. Each reading follows the whole wait that's due, with the same countdown as `wait_until_safe`'s.
+- It never sleeps more than the limit in all, and takes at most limit / gap + 1 readings.
+- It starts a wait only if low readings from then on would complete the count within the limit, and gives up only if they wouldn't.
+- Each valid reading is shown once, as it was read, before the next wait or giving up: as still charged, with its true place in the count, or as safe.
+- The record holds the latest voltage, and the true number of readings and time slept.
+- No valid reading or argument is refused. A reading that was rejected ends the call, and each other `Fault` is given when its own cause has happened, and only then.
+
+**Proved of `wait_until_safe`,** for all inputs and all that the probe can answer:
 - A cable is declared safe only if the latest reading is below the threshold, and that reading is the one that's shown and returned. The first such reading does clear it, and nothing is shown after that. A reading at the top of the probe's range never does.
 - Before each reading, the library sleeps for the whole wait that it computed from the latest voltage, and it asks for no other sleep.
 - The countdown shows exactly the time that's still to be slept, however long the wait. It's shown as a wait begins, and at each whole second down to 0.
@@ -60,17 +119,18 @@ async fn after_test(panel: &mut impl Panel, probe: &impl Probe) -> Result<(), st
 - It's no longer than it has to be: a millisecond less would be too short, apart from the tiny margin below. `WaitTooLong` is only given if 2⁶³ − 1 ms would be too short in the same sense.
 - Working it out always ends.
 
-Neither call panics by itself, unless it runs out of stack or memory. That's proved too.
+None of the three calls panics by itself, unless it runs out of stack or memory. That's proved too.
 
 **Where the proofs stop:**
 - They use (1 + x/n)ⁿ in place of eˣ, where x is the wait divided by RC and n is 2¹²⁸. They show that this is more than volts / safe_volts at the wait, and that a millisecond earlier it's at most that, give or take one part in 2¹⁹¹. That eˣ is larger still, but only just, is a textbook fact that isn't proved here. By a calculation on paper, the wait may be 1 ms over if the exact time is less than 2⁻⁵⁰ ms short of a whole millisecond.
 - They trust the system's timer, Stet's big integers, and `units` in decay.stet, which says what a float's bits mean.
 - They end at the calls of your `Panel` and `Probe`. They don't say what the display draws, or what the call returns if your code gives an error. Nor do they cover how your driver's `TimedOut`, `Canceled` or `Malformed` gets to the library.
-- They don't say that `wait_until_safe` ends, since it needn't.
+- They don't say that `wait_until_safe` ends, since it needn't. For `wait_until_confirmed` they limit the sleep and the readings, and show that working out each wait ends. That the whole call then ends, if the probe and the display answer, is reasoned and tested.
 
 **Checked at run time:** the arguments, and each probe reading as it arrives from Rust.
 
 **Only tested:**
 - That the wait agrees with R × C × ln(volts / safe_volts) itself. It's compared with a separate model in high precision.
-- That a slow display lengthens the wait, and the text of each `Fault`.
-- The Rust side: impossible readings and arguments, probes of many ranges, an error from the `Panel` at each message, a `Panel` that panics, an error from the `Probe`, a driver that gives up on a reading, real sleeps, early polls, giving up, several cables at once, and the demo. test/hosts.sh runs those tests.
+- That a slow display lengthens the wait and uses none of the limit, and the text of each `Fault`.
+- That no other readings could clear a cable sooner than all low ones, which is why giving up loses nothing. Generated runs are cleared with a limit of exactly the time that they need. The confirmed wait is also compared with a plain model.
+- The Rust side: impossible readings and arguments, probes of many ranges, an error from the `Panel` at each message, a `Panel` that panics, an error from the `Probe`, a driver that gives up on a reading, real sleeps, early polls, dropping the call, several cables at once, and the demo. test/hosts.sh runs those tests.
