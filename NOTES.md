@@ -1,25 +1,32 @@
 # Notes
 
 ## Open questions
-- **Which fault does the confirmed wait give if one computed wait is too long to count?** The ticket gives the new fault for a total that's too large to count, and also keeps today's rule on a wait that's too long. Here that wait gives `WaitTooLong`, with no record, and the new fault is for a total of waits that can each be counted.
-- **Should every fault tell the operator to ground the cable?** Only the new one's text does. But an open bleed resistor can leave a cable above the probe's range, and a reading above that range is a `BadReading`, as it always was.
+- **Should a setup be refused if the top of the probe's range corrects to below the safe voltage?** Take a range of 60 V, a factor of 0.75 and a safe voltage of 50 V. By the ticket, a probe that's stuck at 60 would clear the cable at 45 V, which rule 6 forbids. Here the setup is accepted, and just that reading counts as high: the operator sees "still charged at 45 V". Refusing the setup would also keep the rule, but would stop a station whose other readings are sound.
+- **What if a valid reading corrects to infinity?** That takes a reading of about 9e307 V or more. Rule 7 accepts it, so here it's shown as still charged at infinity, and the call ends with `WaitTooLong`.
 
 ## Rules that must always hold
-1. A cable is only declared safe after a probe reading below the threshold, and the operator is shown that very reading.
+1. A cable is only declared safe after a probe reading whose corrected voltage is below the threshold, and the operator is shown that very voltage.
 2. The computed wait is a whole number of milliseconds, rounded up, and never shorter than the exact decay time.
 3. The wait is zero for a voltage that's already below the threshold, and for no other.
-4. The probe isn't read until the whole wait has been slept. A reading that's still too high extends the wait, by the time that this reading needs. In the confirmed wait, it's by the gap if that's longer.
-5. A reading that's negative, not finite or above the probe's range is a fault. It ends the call, and the cable isn't declared safe.
-6. A probe that's stuck at the top of its range never clears a cable.
+4. The probe isn't read until the whole wait has been slept. A reading that's still too high extends the wait, by the time that its corrected voltage needs. In the confirmed wait, it's by the gap if that's longer.
+5. A reading that's negative, not finite or above the probe's range, before it's corrected, is a fault. It ends the call, and the cable isn't declared safe.
+6. A probe that's stuck at the top of its range never clears a cable, whatever the calibration factor.
 7. Every reading from zero to the top of the probe's range is accepted, however high that is.
 8. The countdown shows the time that's still to be slept before the next reading, as a wait begins and on each whole second.
 9. An error from the display or the probe's driver ends the call. Nothing more is shown or read, and no reading is returned.
 10. The confirmed wait clears a cable only when its latest readings, as many as the count, were all valid and low, with at least the gap slept between each two. The last measured voltage never counts as a reading.
 11. The confirmed wait never sleeps more than the limit in all, and never shortens a wait to fit.
 12. The confirmed wait ends if the probe and the display answer, and gives up only when no readings could still clear the cable within the limit.
+13. A reading's corrected voltage is the reading times the calibration factor, as an ordinary floating-point product. Both waits use it in place of the reading: to compare, to work out the next wait, in every message and in what's returned. No other voltage is corrected.
+14. A calibration factor of 1 changes no answer.
 
 ## Other rules
 - Capacitance, resistance, the threshold and the probe's range have to be finite and above zero. A zero is refused, since it's likely to be a setting that nobody filled in.
+- A calibration factor that's below 0.5, above 2 or not a number is refused by all three calls, before anything is shown or read.
+- The safe voltage has to be within the probe's own range, even if the factor is above 1.
+- A reading at the top of the range is never low. If it corrects to below the safe voltage, it's followed by a wait of 1 ms, as one at the threshold is, or in the confirmed wait by the gap.
+- Every fault's text says to treat the cable as charged, and to ground it.
+- One computed wait that's too long to count gives `WaitTooLong`, with no record, in the confirmed wait too.
 - The last measured voltage only has to be finite and not negative. It may be above the probe's range, since the test's own meter may read far higher.
 - A reading of exactly the probe's range is valid, and so is -0.0, which is zero.
 - The time that the display takes is added to the wait, and never taken from it. So is any time that the executor is late by. The countdown then runs slow, and skips nothing.
