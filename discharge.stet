@@ -98,13 +98,14 @@ pub type Fault =
 
 Fault is Shown {
   fn text(self) -> Text {
+    warning = "must be treated as charged, and must be grounded"
     match self {
-      :bad_reading => "the probe's reading was negative, not finite or above its range"
-      :probe_failed(reason) => "the probe failed: {reason}"
-      :interrupted => "the wait was interrupted"
-      :wait_too_long => "the wait is too long to count in milliseconds"
-      :out_of_time(_) =>
-        "the cable can't be cleared in time: it must be treated as charged, and must be grounded"
+      :bad_reading =>
+        "the probe's reading was negative, not finite or above its range; the cable {warning}"
+      :probe_failed(reason) => "the probe failed: {reason}; the cable {warning}"
+      :interrupted => "the wait was interrupted; the cable {warning}"
+      :wait_too_long => "the wait is too long to count in milliseconds; the cable {warning}"
+      :out_of_time(_) => "the cable can't be cleared in time: it {warning}"
     }
   }
 }

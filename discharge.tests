@@ -234,11 +234,14 @@ test "a wait that's too long to count ends the call, with no countdown for it"
 
 fn message_for(fault: Fault) -> Text { "{fault}" }
 
-test message_for {
-  :bad_reading                => "the probe's reading was negative, not finite or above its range"
-  :probe_failed("no contact") => "the probe failed: no contact"
-  :interrupted                => "the wait was interrupted"
-  :wait_too_long              => "the wait is too long to count in milliseconds"
+test "every fault gives its cause, and says to ground the cable" {
+  (fault, cause) = each(
+    (Fault.bad_reading, "the probe's reading was negative, not finite or above its range"),
+    (Fault.probe_failed("no contact"), "the probe failed: no contact"),
+    (Fault.interrupted, "the wait was interrupted"),
+    (Fault.wait_too_long, "the wait is too long to count in milliseconds"),
+  )
+  expect message_for(fault) == "{cause}; the cable must be treated as charged, and must be grounded"
 }
 
 expect message_for(:out_of_time(record_of(500.0, 3, 6909)))

@@ -199,7 +199,10 @@ fn a_probe_can_say_why_it_failed() {
     let probe = ScriptedProbe::new([ProbeRead::Failed("no contact".into())]);
     let (outcome, panel) = run(&SETUP, 0.0, &probe);
     let fault = outcome.unwrap_err().failed().unwrap();
-    assert_eq!(fault.to_string(), "the probe failed: no contact");
+    assert_eq!(
+        fault.to_string(),
+        "the probe failed: no contact; the cable must be treated as charged, and must be grounded"
+    );
     assert!(panel.safe.is_empty());
 }
 
