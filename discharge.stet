@@ -20,6 +20,9 @@ pub type Positive = F64 where it.is_finite() and it > 0.0, "must be finite and a
 // A finite voltage that isn't negative.
 pub type Volts = F64 where it.is_finite() and it >= 0.0, "must be finite and not negative"
 
+// A factor outside this range is likely a typing slip, such as 102 for 1.02.
+pub type CalibrationFactor = F64 where 0.5 <= it <= 2.0, "must be from 0.5 to 2"
+
 // The cable, and the station that it's connected to.
 pub data Setup {
   // The cable's capacitance.
@@ -31,6 +34,8 @@ pub data Setup {
   // The top of the probe's range. A probe may read this for any higher voltage, so a threshold
   // above it would clear a cable that's still charged.
   probe_max_volts: Positive,
+  // The true voltage is the probe's reading times this. It's 1 for a probe that reads true.
+  calibration_factor: CalibrationFactor,
 } where safe_volts <= probe_max_volts, "the safe voltage must be within the probe's range"
 
 // What it takes for `wait_until_confirmed` to clear a cable.
@@ -45,7 +50,7 @@ pub data Confirmation {
 
 // How far `wait_until_confirmed` got.
 pub data Record {
-  // The latest reading, or the last measured voltage if none was taken.
+  // The latest corrected reading, or the last measured voltage if none was taken.
   volts: Volts,
   // How many readings were taken, high or low.
   readings: u64,
@@ -56,14 +61,16 @@ pub data Record {
 // The station's voltage probe.
 pub port Probe {
   // Takes a new reading, on a range that goes up to `max_volts`. Return what the probe says, even
-  // if that's impossible, since the library checks it. Return `failed` if there's no reading.
-  // `timed_out` and `canceled` count as that too, and `malformed` counts as an impossible reading.
+  // if that's impossible, since the library checks and corrects it. Return `failed` if there's no
+  // reading. `timed_out` and `canceled` count as that too, and `malformed` counts as an impossible
+  // reading.
   read(max_volts: F64) readonly within forever -> volts(F64) | failed(Text)
     guarded claim if result is :volts(volts) { volts.is_finite() and 0.0 <= volts <= max_volts }
 }
 
 // What the operator sees. The wait doesn't run on during these calls, so keep them quick. An error
-// from any of them ends the wait at once, and comes back as the cause of its error.
+// from any of them ends the wait at once, and comes back as the cause of its error. Each reading
+// has already been corrected by the calibration factor.
 pub port Panel {
   // Shows the time until the next reading. It's called as a wait begins, and then each time that a
   // whole number of seconds is left, down to 0.
@@ -147,8 +154,8 @@ export fn wait_ms(setup: Setup, volts: Volts) -> Int fails Fault {
 }
 
 // Sleeps for as long as `last_volts` needs to decay, and then reads the probe. It repeats that from
-// each reading until one is below the safe voltage, and returns that reading. After any error,
-// treat the cable as charged.
+// each corrected reading until one is below the safe voltage, and returns that voltage. After any
+// error, treat the cable as charged.
 export fn wait_until_safe(setup: Setup, last_volts: Volts) waits -> Volts fails Fault {
   // Only a valid reading below the threshold clears the cable, and it's the one that is shown.
   claim before Panel.show_safe(shown) {
@@ -236,7 +243,7 @@ export fn wait_until_safe(setup: Setup, last_volts: Volts) waits -> Volts fails 
     invariant is_latest_voltage(volts, last_volts)
 
     count_down(wait_ms(setup, volts))
-    volts = read_probe(setup.probe_max_volts)
+    volts = read_probe(setup.probe_max_volts) * setup.calibration_factor
     if volts < setup.safe_volts {
       Panel.show_safe(volts)
       return volts
@@ -372,7 +379,7 @@ export fn wait_until_confirmed(
     if not confirmation.has_time(record.slept_ms, wait, lows) { fail Fault.out_of_time(record) }
 
     count_down(wait)
-    volts = read_probe(setup.probe_max_volts)
+    volts = read_probe(setup.probe_max_volts) * setup.calibration_factor
     record = Record { volts, readings: record.readings + 1, slept_ms: record.slept_ms + wait }
     lows = if volts < setup.safe_volts { lows + 1 } else { 0 }
     if lows == confirmation.count {

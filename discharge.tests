@@ -3,7 +3,13 @@ import tasks
 import ./exact
 
 fn setup_of(farads: Positive, ohms: Positive, safe: Positive) -> Setup {
-  Setup { capacitance_farads: farads, bleed_ohms: ohms, safe_volts: safe, probe_max_volts: safe }
+  Setup {
+    capacitance_farads: farads,
+    bleed_ohms: ohms,
+    safe_volts: safe,
+    probe_max_volts: safe,
+    calibration_factor: 1.0,
+  }
 }
 
 fn wait_for(farads: Positive, ohms: Positive, volts: Volts, safe: Positive) -> Int {
@@ -79,6 +85,7 @@ const station = Setup {
   bleed_ohms: 1e6,
   safe_volts: 50.0,
   probe_max_volts: 10_000.0,
+  calibration_factor: 1.0,
 }
 
 // A probe that gives these readings in turn, and notes when it was asked.
@@ -304,6 +311,7 @@ const bench = Setup {
   bleed_ohms: 1e6,
   safe_volts: 50.0,
   probe_max_volts: 1000.0,
+  calibration_factor: 1.0,
 }
 
 const three_lows = Confirmation { count: 3, gap_ms: 500, limit_ms: 10_000 }
@@ -403,8 +411,12 @@ test "a gap that's cut short doesn't lead to a reading" with Probe = script([40.
 }
 
 // Returns the record of a confirmed wait that has to give up.
-fn record_on_giving_up(last_volts: Volts, confirmation: Confirmation) -> Record {
-  _ = wait_until_confirmed(bench, last_volts, confirmation) catch :out_of_time(record) {
+fn record_on_giving_up(
+  last_volts: Volts,
+  confirmation: Confirmation,
+  setup: Setup = bench,
+) -> Record {
+  _ = wait_until_confirmed(setup, last_volts, confirmation) catch :out_of_time(record) {
     return record
   }
 
@@ -587,3 +599,59 @@ test "whichever step fails, the confirmed wait clears no charged cable, and keep
     }
   }
 }
+
+fn calibrated(factor: CalibrationFactor) -> Setup { Setup { ..bench, calibration_factor: factor } }
+
+test "a probe that reads low doesn't clear the cable early" with Probe = script([48.0, 32.0]) {
+  expect wait_until_safe(calibrated(1.25), 500.0) == 40.0
+  expect Probe.waits() == [2303, 183]
+  expect Panel.readings() == [:still_charged(60.0), :safe(40.0)]
+}
+
+test "a probe that reads high clears it on the corrected voltage" with Probe = script([60.0]) {
+  expect wait_until_safe(calibrated(0.75), 500.0) == 45.0
+  expect Probe.waits() == [2303]
+  expect Panel.readings() == [:safe(45.0)]
+}
+
+test "a reading that corrects to the threshold isn't low" with Probe = script([40.0, 39.0]) {
+  expect wait_until_safe(calibrated(1.25), 500.0) == 48.75
+  expect Probe.waits() == [2303, 1]
+  expect Panel.readings() == [:still_charged(50.0), :safe(48.75)]
+}
+
+test "the confirmed wait counts, shows and records corrected voltages"
+    with Probe = script([32.0, 44.0, 36.0, 24.0, 16.0]) {
+  expect wait_until_confirmed(calibrated(1.25), 500.0, three_lows) == record_of(20.0, 5, 4303)
+  expect Probe.waits() == [2303, 500, 500, 500, 500]
+  expect Panel.readings() == [
+    :unconfirmed(40.0, 1, 3),
+    :still_charged(55.0),
+    :unconfirmed(45.0, 1, 3),
+    :unconfirmed(30.0, 2, 3),
+    :safe(20.0),
+  ]
+}
+
+test "a valid reading may correct to above the range, and giving up records that voltage"
+    with Probe = script(List.filled(9, 900.0)) {
+  expect record_on_giving_up(500.0, three_lows, calibrated(1.25)) == record_of(1125.0, 3, 8531)
+  expect Probe.waits() == [2303, 3114, 3114]
+  expect Panel.readings() == List.filled(3, Message.still_charged(1125.0))
+}
+
+test "giving up at once records the last voltage as it was given" with Probe = script([]) {
+  confirmation = Confirmation { ..three_lows, limit_ms: 3302 }
+  expect record_on_giving_up(500.0, confirmation, calibrated(1.25)) == record_of(500.0, 0, 0)
+  expect Panel.shown == []
+}
+
+test "the last voltage isn't corrected" with Probe = script([10.0]) {
+  (factor, last_volts, wait, volts) = each((2.0, 40.0, 0, 20.0), (0.5, 60.0, 183, 5.0))
+  expect wait_until_safe(calibrated(factor), last_volts) == volts
+  expect Probe.waits() == [wait]
+  expect Panel.readings() == [:safe(volts)]
+}
+
+expect wait_ms(calibrated(2.0), 500.0) == 2303
+expect wait_ms(calibrated(0.5), 500.0) == 2303

@@ -2,8 +2,8 @@
 // discharge.stet can't say that, since they only see the values that got in. This file isn't built.
 
 import ./discharge {
-  Confirmation, Panel, Positive, Probe, Setup, Volts, wait_ms, wait_until_confirmed,
-  wait_until_safe,
+  CalibrationFactor, Confirmation, Panel, Positive, Probe, Setup, Volts, wait_ms,
+  wait_until_confirmed, wait_until_safe,
 }
 
 // A probe that reports its voltage whenever SPEC.md allows that reading.
@@ -27,14 +27,27 @@ pub fn read_any_valid_voltage(volts: F64, max_volts: Positive) {
 pub proof fn only_impossible_numbers_are_refused(x: F64) {
   claim (Positive.of(x) is not none) == (0.0 < x <= F64.max_value())
   claim (Volts.of(x) is not none) == (0.0 <= x <= F64.max_value())
+  claim (CalibrationFactor.of(x) is not none) == (0.5 <= x <= 2.0)
 }
 
 // Building a Setup that breaks its `where` would panic.
-pub fn build_any_valid_setup(farads: Positive, ohms: Positive, safe: Positive, top: Positive) {
+pub fn build_any_valid_setup(
+  farads: Positive,
+  ohms: Positive,
+  safe: Positive,
+  top: Positive,
+  factor: CalibrationFactor,
+) {
   claim never panics
 
   if safe > top { return }
-  _ = Setup { capacitance_farads: farads, bleed_ohms: ohms, safe_volts: safe, probe_max_volts: top }
+  _ = Setup {
+    capacitance_farads: farads,
+    bleed_ohms: ohms,
+    safe_volts: safe,
+    probe_max_volts: top,
+    calibration_factor: factor,
+  }
 }
 
 // A display that shows nothing.

@@ -14,6 +14,7 @@ const SETUP: Setup = Setup {
     bleed_ohms: 1e6,
     safe_volts: 50.0,
     probe_max_volts: 1000.0,
+    calibration_factor: 1.0,
 };
 
 const CONFIRMATION: Confirmation = Confirmation {

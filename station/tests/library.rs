@@ -18,7 +18,15 @@ const SETUP: Setup = Setup {
     bleed_ohms: 1e6,
     safe_volts: 50.0,
     probe_max_volts: 1000.0,
+    calibration_factor: 1.0,
 };
+
+fn calibrated(calibration_factor: f64) -> Setup {
+    Setup {
+        calibration_factor,
+        ..SETUP
+    }
+}
 
 // This voltage needs 1014 ms, so its countdown has a tick in the middle.
 const OVER_A_SECOND_VOLTS: f64 = 5e45;
@@ -379,6 +387,11 @@ fn bad_arguments_are_refused_before_anything_runs() {
             0.0,
         ));
     }
+    let just_outside = [0.49999999999999994, 2.0000000000000004];
+    for bad in [0.0, -1.0, 0.49, 2.01, 102.0, f64::INFINITY, f64::NAN] {
+        cases.push((calibrated(bad), 500.0));
+    }
+    cases.extend(just_outside.map(|bad| (calibrated(bad), 500.0)));
 
     let is_refusal =
         |error| matches!(error, Error::Call(e) if e.kind == ErrorKind::InvalidArgument);
@@ -685,5 +698,38 @@ fn the_station_can_drop_the_call_partway_through_the_count() {
         assert_eq!(probe.reads(), reads);
         assert_eq!(panel.unconfirmed, [(40.0, 1, 2)]);
         assert!(panel.safe.is_empty());
+    }
+}
+
+#[test]
+fn a_reading_above_the_range_is_bad_even_if_it_would_correct_to_within_it() {
+    let probe = ScriptedProbe::reading(&[1001.0, 1.0]);
+    let (outcome, panel) = run(&calibrated(0.75), 500.0, &probe);
+    let error = outcome.unwrap_err();
+    assert_eq!(
+        error.to_string(),
+        "the probe's reading was negative, not finite or above its range; \
+        the cable must be treated as charged, and must be grounded"
+    );
+    assert_eq!(error.failed(), Some(Fault::BadReading));
+    assert!(panel.still_charged.is_empty() && panel.safe.is_empty());
+
+    let probe = ScriptedProbe::reading(&[1001.0, 1.0]);
+    let (outcome, panel) = confirm(&calibrated(0.75), 500.0, &QUICK, &probe);
+    assert_eq!(outcome.unwrap_err().failed(), Some(Fault::BadReading));
+    assert!(panel.still_charged.is_empty() && panel.safe.is_empty());
+}
+
+#[test]
+fn the_ends_of_the_range_are_valid_with_the_least_factor_and_the_greatest() {
+    for (factor, top, low) in [(0.5, 500.0, 5.0), (2.0, 2000.0, 20.0)] {
+        let probe = ScriptedProbe::reading(&[1000.0, 10.0]);
+        let (outcome, panel) = run(&calibrated(factor), 0.0, &probe);
+        assert_eq!(outcome.unwrap(), low);
+        assert_eq!(panel.still_charged, [top]);
+        assert_eq!(panel.safe, [low]);
+
+        let (outcome, _) = run(&calibrated(factor), 0.0, &ScriptedProbe::reading(&[0.0]));
+        assert_eq!(outcome.unwrap(), 0.0);
     }
 }
