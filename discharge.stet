@@ -76,7 +76,8 @@ pub port Panel {
   // whole number of seconds is left, down to 0.
   show_countdown(ms_left: Int)
 
-  // Shows a reading that wasn't low enough. Another countdown follows, unless it's too long.
+  // Shows a reading that wasn't low enough, or was at the top of the probe's range. Another
+  // countdown follows, unless it's too long.
   show_still_charged(volts: F64)
 
   // Shows a low reading that's only number `place` of the `count` in a row that are needed, as in
@@ -154,8 +155,9 @@ export fn wait_ms(setup: Setup, volts: Volts) -> Int fails Fault {
 }
 
 // Sleeps for as long as `last_volts` needs to decay, and then reads the probe. It repeats that from
-// each corrected reading until one is below the safe voltage, and returns that voltage. After any
-// error, treat the cable as charged.
+// each corrected reading until one is below the safe voltage, and returns that voltage. A reading
+// at the top of the probe's range never counts as below it. After any error, treat the cable as
+// charged.
 export fn wait_until_safe(setup: Setup, last_volts: Volts) waits -> Volts fails Fault {
   // Only a valid reading below the threshold clears the cable, and it's the one that is shown.
   claim before Panel.show_safe(shown) {
@@ -238,18 +240,20 @@ export fn wait_until_safe(setup: Setup, last_volts: Volts) waits -> Volts fails 
       and Panel.show_still_charged.calls.size == Probe.read.calls.size
   }
 
-  var volts = last_volts
+  var wait = wait_ms(setup, last_volts)
   loop {
-    invariant is_latest_voltage(volts, last_volts)
-
-    count_down(wait_ms(setup, volts))
-    volts = read_probe(setup.probe_max_volts) * setup.calibration_factor
-    if volts < setup.safe_volts {
+    count_down(wait)
+    (volts, is_low) = setup.correct(read_probe(setup.probe_max_volts))
+    if is_low {
       Panel.show_safe(volts)
       return volts
     }
 
     Panel.show_still_charged(volts)
+
+    // The top of the range may correct to a voltage that needs no wait. A probe that was stuck
+    // there would then be read without a pause, and the caller would get no chance to give up.
+    wait = max(1, wait_ms(setup, volts))
   }
 }
 
@@ -267,7 +271,9 @@ export fn wait_until_confirmed(
     reads = Probe.read.calls
     reads.size >= confirmation.count
       and is_latest_voltage(shown, last_volts)
-      and every i in reads.size - confirmation.count..reads.size { is_low(reads[i].result, setup) }
+      and every i in reads.size - confirmation.count..reads.size {
+        is_low_answer(reads[i].result, setup)
+      }
   }
 
   claim if succeeds { Panel.show_safe(result.volts) called } else { Panel.show_safe never called }
@@ -379,9 +385,9 @@ export fn wait_until_confirmed(
     if not confirmation.has_time(record.slept_ms, wait, lows) { fail Fault.out_of_time(record) }
 
     count_down(wait)
-    volts = read_probe(setup.probe_max_volts) * setup.calibration_factor
+    (volts, is_low) = setup.correct(read_probe(setup.probe_max_volts))
     record = Record { volts, readings: record.readings + 1, slept_ms: record.slept_ms + wait }
-    lows = if volts < setup.safe_volts { lows + 1 } else { 0 }
+    lows = if is_low { lows + 1 } else { 0 }
     if lows == confirmation.count {
       Panel.show_safe(volts)
       return record
@@ -398,6 +404,13 @@ export fn wait_until_confirmed(
   }
 }
 
+// Returns a valid reading's corrected voltage, and whether it's low. The top of the range never is,
+// even if a factor below 1 takes it under the safe voltage, since it may stand for any higher one.
+fn Setup.correct(self, reading: Volts) -> (F64, Bool) {
+  volts = reading * @calibration_factor
+  (volts, volts < @safe_volts and reading < @probe_max_volts)
+}
+
 // Whether the count would be complete within the limit, if every reading from the end of this wait
 // on were low. An i128 holds the total for any Ints, so one that's too large for an Int is simply
 // over the limit.
@@ -406,13 +419,13 @@ fn Confirmation.has_time(self, slept_ms: Int, wait: Int, lows: Int) -> Bool {
   i128(slept_ms) + wait + gaps * @gap_ms <= @limit_ms
 }
 
-spec fn is_low(answer: Probe.read?, setup: Setup) -> Bool {
+spec fn is_low_answer(answer: Probe.read?, setup: Setup) -> Bool {
   answer is some(:volts(volts)) and 0.0 <= volts < setup.safe_volts
 }
 
 spec fn lows_in_a_row(setup: Setup) -> Int {
   reads = Probe.read.calls
-  reads.size - 1 - (reads.find_last_where(call => not is_low(call.result, setup)) else -1)
+  reads.size - 1 - (reads.find_last_where(call => not is_low_answer(call.result, setup)) else -1)
 }
 
 spec fn wait_due(computed: Int, confirmation: Confirmation) -> Int {
