@@ -99,6 +99,7 @@ pub type Fault =
   // `Error::Call` for those instead.
   | interrupted
   // The wait would be over 292 million years, which is more milliseconds than 64 bits can count.
+  // That includes the wait for a reading that corrects to infinity.
   | wait_too_long
   // No readings could still clear the cable within the limit, so it has to be grounded. Only
   // `wait_until_confirmed` gives this.
@@ -253,7 +254,7 @@ export fn wait_until_safe(setup: Setup, last_volts: Volts) waits -> Volts fails 
 
     // The top of the range may correct to a voltage that needs no wait. A probe that was stuck
     // there would then be read without a pause, and the caller would get no chance to give up.
-    wait = max(1, wait_ms(setup, volts))
+    wait = max(1, wait_ms(setup, finite(volts)))
   }
 }
 
@@ -386,21 +387,25 @@ export fn wait_until_confirmed(
 
     count_down(wait)
     (volts, is_low) = setup.correct(read_probe(setup.probe_max_volts))
-    record = Record { volts, readings: record.readings + 1, slept_ms: record.slept_ms + wait }
     lows = if is_low { lows + 1 } else { 0 }
-    if lows == confirmation.count {
-      Panel.show_safe(volts)
-      return record
-    }
-
     if lows == 0 {
       Panel.show_still_charged(volts)
-    } else {
+    } else if lows < confirmation.count {
       Panel.show_unconfirmed(volts, lows, confirmation.count)
+    } else {
+      Panel.show_safe(volts)
     }
 
+    record = Record {
+      volts: finite(volts),
+      readings: record.readings + 1,
+      slept_ms: record.slept_ms + wait,
+    }
+
+    if lows == confirmation.count { return record }
+
     // A low reading's computed wait is zero, which leaves the gap.
-    wait = max(confirmation.gap_ms, wait_ms(setup, volts))
+    wait = max(confirmation.gap_ms, wait_ms(setup, record.volts))
   }
 }
 
@@ -409,6 +414,12 @@ export fn wait_until_confirmed(
 fn Setup.correct(self, reading: Volts) -> (F64, Bool) {
   volts = reading * @calibration_factor
   (volts, volts < @safe_volts and reading < @probe_max_volts)
+}
+
+// A huge reading can correct to infinity, which no wait would bring down.
+fn finite(volts: F64) -> Volts {
+  if not volts.is_finite() { fail Fault.wait_too_long }
+  volts
 }
 
 // Whether the count would be complete within the limit, if every reading from the end of this wait

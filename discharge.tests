@@ -685,3 +685,23 @@ test "the top of the range starts the count over, and the confirmed wait gives u
     :still_charged(45.0),
   ]
 }
+
+const widest = Setup { ..bench, probe_max_volts: F64.max_value(), calibration_factor: 2.0 }
+
+test "a reading that corrects to infinity is shown, and its wait is too long to count"
+    with Probe = script([each(9e307, F64.max_value()), 1.0]) {
+  if each(false, true) {
+    expect wait_until_confirmed(widest, 0.0, three_lows) fails :wait_too_long
+  } else {
+    expect wait_until_safe(widest, 0.0) fails :wait_too_long
+  }
+
+  expect Panel.shown == [:countdown(0), :still_charged(F64.infinity())]
+}
+
+test "one that corrects to the largest number has an ordinary wait"
+    with Probe = script([F64.max_value() / 2.0, 1.0]) {
+  expect wait_until_safe(widest, 0.0) == 2.0
+  expect Probe.waits() == [0, 705_871]
+  expect Panel.readings() == [:still_charged(F64.max_value()), :safe(2.0)]
+}

@@ -733,3 +733,18 @@ fn the_ends_of_the_range_are_valid_with_the_least_factor_and_the_greatest() {
         assert_eq!(outcome.unwrap(), 0.0);
     }
 }
+
+#[test]
+fn a_reading_that_corrects_to_infinity_is_a_fault_and_not_a_panic() {
+    let setup = Setup {
+        probe_max_volts: f64::MAX,
+        ..calibrated(2.0)
+    };
+    let (outcome, panel) = run(&setup, 0.0, &ScriptedProbe::reading(&[1e308]));
+    assert_eq!(outcome.unwrap_err().failed(), Some(Fault::WaitTooLong));
+    assert_eq!(panel.still_charged, [f64::INFINITY]);
+
+    let (outcome, panel) = confirm(&setup, 0.0, &QUICK, &ScriptedProbe::reading(&[1e308]));
+    assert_eq!(outcome.unwrap_err().failed(), Some(Fault::WaitTooLong));
+    assert_eq!(panel.still_charged, [f64::INFINITY]);
+}
