@@ -482,15 +482,21 @@ test "so does one that only grows too large after a reading" with Probe = script
 // What the operator and the station get from a confirmed wait.
 data Outcome { is_cleared: Bool, record: Record, waits: List<Int>, shown: List<Message> }
 
-// A plain model of the confirmed wait on `bench`, from the words of its ticket.
-fn modeled(last_volts: Volts, confirmation: Confirmation, readings: [Volts]) -> Outcome {
+// A plain model of the confirmed wait on `bench`, from the words of its tickets. With any factor,
+// the top of that probe's range is far above the safe voltage.
+fn modeled(
+  last_volts: Volts,
+  confirmation: Confirmation,
+  readings: [Volts],
+  factor: CalibrationFactor,
+) -> Outcome {
   var taken = List<Volts>(), waits = List<Int>(), shown = List<Message>(), is_cleared = false
   var wait = modeled_wait(last_volts)
   while not is_cleared {
     still_needed = confirmation.count - lows_in_a_row(taken + [0.0])
     if waits.sum() + wait + still_needed * confirmation.gap_ms > confirmation.limit_ms { break }
 
-    volts = readings[taken.size]
+    volts = readings[taken.size] * factor
     waits.push(wait)
     taken.push(volts)
     if volts >= 50.0 {
@@ -518,10 +524,16 @@ fn lows_in_a_row(readings: [Volts]) -> Int {
   readings.size - 1 - (readings.find_last_where(volts => volts >= 50.0) else -1)
 }
 
-fn observed(last_volts: Volts, confirmation: Confirmation, readings: [Volts]) -> Outcome {
+fn observed(
+  last_volts: Volts,
+  confirmation: Confirmation,
+  readings: [Volts],
+  factor: CalibrationFactor = 1.0,
+) -> Outcome {
+  setup = calibrated(factor)
   var probe = script(copy readings), panel = FakePanel {}
   (is_cleared, record) = with Probe = edit probe, Panel = edit panel {
-    (true, wait_until_confirmed(bench, last_volts, confirmation)) catch :out_of_time(record) {
+    (true, wait_until_confirmed(setup, last_volts, confirmation)) catch :out_of_time(record) {
       (false, record)
     }
   }
@@ -538,6 +550,15 @@ table Level  | volts: Volts {
   full_scale | 1000.0
 }
 
+// These take the levels across the threshold both ways, and some of their products are rounded.
+table Calibration | factor: CalibrationFactor {
+  least           | 0.5
+  just_under      | 0.9999999999999999
+  just_over       | 1.0000000000000002
+  four_percent    | 1.04
+  greatest        | 2.0
+}
+
 type SmallCount = Int where 1 <= it <= 4
 
 test "the confirmed wait agrees with a plain model" (
@@ -546,10 +567,14 @@ test "the confirmed wait agrees with a plain model" (
   count: SmallCount,
   gap: u8,
   limit: u16,
+  calibration: Calibration,
 ) {
   confirmation = Confirmation { count, gap_ms: Int(gap) * 4 + 1, limit_ms: Int(limit) / 4 }
   readings = levels.map(level => level.volts) + List.filled(count, Level.dead.volts)
-  expect observed(last.volts, confirmation, readings) == modeled(last.volts, confirmation, readings)
+  for factor in [1.0, calibration.factor] {
+    expect observed(last.volts, confirmation, readings, factor)
+      == modeled(last.volts, confirmation, readings, factor)
+  }
 }
 
 test "a limit changes nothing if the readings fit in it, and a millisecond less gives up" (
@@ -655,6 +680,25 @@ test "the last voltage isn't corrected" with Probe = script([10.0]) {
 
 expect wait_ms(calibrated(2.0), 500.0) == 2303
 expect wait_ms(calibrated(0.5), 500.0) == 2303
+
+test "with any factor, the single-reading wait goes by each reading times that factor" (
+  last: Level,
+  levels: [Level; 4],
+  thousandths: u16,
+) {
+  factor = F64(500 + Int(thousandths) % 1501) / 1000.0
+  readings = levels.map(level => level.volts) + [Level.dead.volts]
+  corrected = readings.map(reading => reading * factor)
+  cleared_at = corrected.find_where(volts => volts < 50.0) else panic("the last reading is 0")
+  highs = corrected[..cleared_at]
+
+  with Probe = script(readings) {
+    expect wait_until_safe(calibrated(factor), last.volts) == corrected[cleared_at]
+    expect Probe.waits() == [modeled_wait(last.volts)] + highs.map(volts => modeled_wait(volts))
+    expect Panel.readings()
+      == highs.map(volts => Message.still_charged(volts)) + [Message.safe(corrected[cleared_at])]
+  }
+}
 
 // The top of this probe's range corrects to 45 V, which is below the safe voltage.
 const short_range = Setup { ..bench, probe_max_volts: 60.0, calibration_factor: 0.75 }

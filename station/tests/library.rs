@@ -748,3 +748,35 @@ fn a_reading_that_corrects_to_infinity_is_a_fault_and_not_a_panic() {
     assert_eq!(outcome.unwrap_err().failed(), Some(Fault::WaitTooLong));
     assert_eq!(panel.still_charged, [f64::INFINITY]);
 }
+
+#[test]
+fn a_probe_thats_stuck_at_a_top_that_corrects_to_a_safe_voltage_clears_nothing() {
+    let setup = Setup {
+        probe_max_volts: 60.0,
+        ..calibrated(0.75)
+    };
+    let (outcome, panel) = confirm(&setup, 0.0, &QUICK, &ScriptedProbe::reading(&[60.0; 99]));
+    let fault = outcome.unwrap_err().failed();
+    assert_eq!(fault, Some(Fault::OutOfTime(record(45.0, 19, 90))));
+    assert!(panel.unconfirmed.is_empty() && panel.safe.is_empty());
+
+    // The single-reading wait sleeps between those readings, so the station can drop it.
+    let probe = ScriptedProbe::reading(&[60.0; 999]);
+    let mut panel = RecordingPanel::default();
+    block_on(async {
+        let mut call = pin!(wait_until_safe(&setup, 0.0, &mut panel, &probe));
+        poll_fn(|context| {
+            assert!(call.as_mut().poll(context).is_pending());
+            if probe.reads() < 3 {
+                Poll::Pending
+            } else {
+                Poll::Ready(())
+            }
+        })
+        .await
+    });
+    assert!(probe.reads() < 999);
+    assert_eq!(panel.countdown[..5], [0, 1, 0, 1, 0]);
+    assert_eq!(panel.still_charged, vec![45.0; probe.reads()]);
+    assert!(panel.safe.is_empty());
+}
