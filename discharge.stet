@@ -160,22 +160,24 @@ export fn wait_ms(setup: Setup, volts: Volts) -> Int fails Fault {
 // at the top of the probe's range never counts as below it. After any error, treat the cable as
 // charged.
 export fn wait_until_safe(setup: Setup, last_volts: Volts) waits -> Volts fails Fault {
-  // Only a valid reading below the threshold clears the cable, and it's the one that is shown.
+  // Only a corrected voltage below the threshold clears the cable, and it's the one that is shown.
   claim before Panel.show_safe(shown) {
-    last Probe.read returned :volts(volts) and volts == shown and 0.0 <= shown < setup.safe_volts
+    is_latest_reading(shown, setup) and 0.0 <= shown < setup.safe_volts
   }
 
   claim if succeeds {
-    last Probe.read returned :volts(volts) and volts == result and Panel.show_safe(result) called
+    is_latest_reading(result, setup) and Panel.show_safe(result) called
   }
 
   claim if fails { Panel.show_safe never called }
 
-  // The first such reading does clear it.
-  claim succeeds == any Probe.read returned :volts(volts) { volts < setup.safe_volts }
+  // The first low reading does clear it.
+  claim succeeds == any Probe.read returned :volts(reading) { is_low_reading(reading, setup) }
 
   // A probe that's stuck at the top of its range clears nothing.
-  claim before Panel.show_safe(shown) { shown < setup.probe_max_volts }
+  claim before Panel.show_safe {
+    last Probe.read returned :volts(reading) and 0.0 <= reading < setup.probe_max_volts
+  }
 
   // No countdown comes between the reading and the verdict, and nothing is shown after the verdict.
   claim before Panel.show_safe { count_down.calls.size == Probe.read.calls.size }
@@ -185,11 +187,11 @@ export fn wait_until_safe(setup: Setup, last_volts: Volts) waits -> Volts fails 
       and count_down never called
   }
 
-  // Each reading that's too high is shown once, as it was read, before the next countdown.
+  // Each reading that's too high is shown once, corrected, before the next countdown.
   claim before Panel.show_still_charged(shown) {
-    last Probe.read returned :volts(volts)
-      and volts == shown
-      and shown >= setup.safe_volts
+    is_latest_reading(shown, setup)
+      and last Probe.read returned :volts(reading)
+      and is_high_reading(reading, setup)
       and Panel.show_still_charged.calls.size == Probe.read.calls.size - 1
   }
 
@@ -199,7 +201,9 @@ export fn wait_until_safe(setup: Setup, last_volts: Volts) waits -> Volts fails 
   claim before Probe.read(max_volts) {
     max_volts == setup.probe_max_volts
       and every Probe.read returned answer {
-        answer is :volts(volts) and setup.safe_volts <= volts <= setup.probe_max_volts
+        answer is :volts(reading)
+          and 0.0 <= reading <= setup.probe_max_volts
+          and is_high_reading(reading, setup)
       }
   }
 
@@ -209,7 +213,7 @@ export fn wait_until_safe(setup: Setup, last_volts: Volts) waits -> Volts fails 
   // It only fails for a cause, and the fault names that cause.
   claim never fails :out_of_time(_)
   claim (fails :bad_reading) == (Probe.read returned :malformed)
-  claim (fails :wait_too_long) == (wait_ms failed _)
+  claim (fails :wait_too_long) == (wait_ms failed _ or is_any_reading_infinite(setup))
   claim (fails :probe_failed(_))
     == any Probe.read returned answer { answer is not (:volts(_) | :malformed | :canceled) }
 
@@ -227,22 +231,25 @@ export fn wait_until_safe(setup: Setup, last_volts: Volts) waits -> Volts fails 
 
   claim before count_down(ms) {
     last wait_ms(used, from) returned wait
-      and ms == wait
+      and ms == (if Probe.read called { max(wait, 1) } else { wait })
       and identical(used, setup)
-      and is_latest_voltage(from, last_volts)
+      and is_latest_voltage(from, last_volts, setup)
   }
 
   // No other wait is worked out, so only one that's needed can be too long. Even then, the reading
   // that needed it has been shown.
   claim before wait_ms(used, from) {
     identical(used, setup)
-      and is_latest_voltage(from, last_volts)
+      and is_latest_voltage(from, last_volts, setup)
       and count_down.calls.size == Probe.read.calls.size
       and Panel.show_still_charged.calls.size == Probe.read.calls.size
   }
 
   var wait = wait_ms(setup, last_volts)
   loop {
+    invariant count_down.calls.size == Probe.read.calls.size
+    invariant Panel.show_still_charged.calls.size == Probe.read.calls.size
+
     count_down(wait)
     (volts, is_low) = setup.correct(read_probe(setup.probe_max_volts))
     if is_low {
@@ -271,13 +278,21 @@ export fn wait_until_confirmed(
   claim before Panel.show_safe(shown) {
     reads = Probe.read.calls
     reads.size >= confirmation.count
-      and is_latest_voltage(shown, last_volts)
+      and is_latest_voltage(shown, last_volts, setup)
       and every i in reads.size - confirmation.count..reads.size {
         is_low_answer(reads[i].result, setup)
       }
   }
 
   claim if succeeds { Panel.show_safe(result.volts) called } else { Panel.show_safe never called }
+
+  // Whatever the factor, the operator is never told that a cable is safe at the threshold or above,
+  // or on a reading that may stand for any higher voltage.
+  claim before Panel.show_safe(shown) {
+    0.0 <= shown < setup.safe_volts
+      and last Probe.read returned :volts(reading)
+      and reading < setup.probe_max_volts
+  }
 
   // At least the gap is slept between any two readings.
   claim before Probe.read {
@@ -309,7 +324,7 @@ export fn wait_until_confirmed(
   // One wait is worked out for each voltage, once that has been shown.
   claim before wait_ms(used, from) {
     identical(used, setup)
-      and is_latest_voltage(from, last_volts)
+      and is_latest_voltage(from, last_volts, setup)
       and wait_ms.calls.size == Probe.read.calls.size
       and readings_shown() == Probe.read.calls.size
   }
@@ -333,22 +348,24 @@ export fn wait_until_confirmed(
 
   // Each reading gets one message, straight away, and nothing is shown after the verdict.
   claim before Panel.show_still_charged(shown) {
-    is_unshown_reading(shown) and shown >= setup.safe_volts
+    is_unshown_reading(shown, setup)
+      and last Probe.read returned :volts(reading)
+      and is_high_reading(reading, setup)
   }
 
   claim before Panel.show_unconfirmed(shown, place, count) {
-    is_unshown_reading(shown)
+    is_unshown_reading(shown, setup)
       and place == lows_in_a_row(setup)
       and 0 < place < count
       and count == confirmation.count
   }
 
-  claim before Panel.show_safe(shown) { is_unshown_reading(shown) }
+  claim before Panel.show_safe(shown) { is_unshown_reading(shown, setup) }
   claim after Panel.show_safe returned _ { readings_shown() == 0 and count_down never called }
 
   // The record is true.
-  claim if succeeds { is_true_record(result, last_volts) }
-  claim if fails :out_of_time(record) { is_true_record(record, last_volts) }
+  claim if succeeds { is_true_record(result, last_volts, setup) }
+  claim if fails :out_of_time(record) { is_true_record(record, last_volts, setup) }
 
   // It goes on only while every reading is valid. Its other faults have the same causes as
   // `wait_until_safe`'s.
@@ -357,7 +374,7 @@ export fn wait_until_confirmed(
   }
 
   claim (fails :bad_reading) == (Probe.read returned :malformed)
-  claim (fails :wait_too_long) == (wait_ms failed _)
+  claim (fails :wait_too_long) == (wait_ms failed _ or is_any_reading_infinite(setup))
   claim (fails :probe_failed(_))
     == any Probe.read returned answer { answer is not (:volts(_) | :malformed | :canceled) }
 
@@ -412,6 +429,16 @@ export fn wait_until_confirmed(
 // Returns a valid reading's corrected voltage, and whether it's low. The top of the range never is,
 // even if a factor below 1 takes it under the safe voltage, since it may stand for any higher one.
 fn Setup.correct(self, reading: Volts) -> (F64, Bool) {
+  claim result.0 >= 0.0
+
+  // With a factor of 1, a reading is taken as it is, and only the safe voltage decides.
+  claim if @calibration_factor == 1.0 {
+    result.0 == reading and result.1 == (reading < @safe_volts)
+  }
+
+  // Entering the factor of a probe that reads low never makes a cable look safer.
+  claim if @calibration_factor >= 1.0 { result.0 >= reading }
+
   volts = reading * @calibration_factor
   (volts, volts < @safe_volts and reading < @probe_max_volts)
 }
@@ -430,8 +457,18 @@ fn Confirmation.has_time(self, slept_ms: Int, wait: Int, lows: Int) -> Bool {
   i128(slept_ms) + wait + gaps * @gap_ms <= @limit_ms
 }
 
+spec fn corrected(reading: F64, setup: Setup) -> F64 { reading * setup.calibration_factor }
+
+spec fn is_low_reading(reading: F64, setup: Setup) -> Bool {
+  0.0 <= reading < setup.probe_max_volts and corrected(reading, setup) < setup.safe_volts
+}
+
+spec fn is_high_reading(reading: F64, setup: Setup) -> Bool {
+  corrected(reading, setup) >= setup.safe_volts or reading == setup.probe_max_volts
+}
+
 spec fn is_low_answer(answer: Probe.read?, setup: Setup) -> Bool {
-  answer is some(:volts(volts)) and 0.0 <= volts < setup.safe_volts
+  answer is some(:volts(reading)) and is_low_reading(reading, setup)
 }
 
 spec fn lows_in_a_row(setup: Setup) -> Int {
@@ -456,25 +493,28 @@ spec fn readings_shown() -> Int {
 }
 
 // Whether this is the latest reading, the only one with no message, and no countdown came after it.
-spec fn is_unshown_reading(shown: F64) -> Bool {
-  last Probe.read returned :volts(volts)
-    and volts == shown
+spec fn is_unshown_reading(shown: F64, setup: Setup) -> Bool {
+  is_latest_reading(shown, setup)
     and readings_shown() == Probe.read.calls.size - 1
     and count_down.calls.size == Probe.read.calls.size
 }
 
-spec fn is_true_record(record: Record, last_volts: F64) -> Bool {
-  is_latest_voltage(record.volts, last_volts)
+spec fn is_true_record(record: Record, last_volts: F64, setup: Setup) -> Bool {
+  is_latest_voltage(record.volts, last_volts, setup)
     and record.readings == Probe.read.calls.size
     and record.slept_ms * 1000 == slept_micros()
 }
 
-spec fn is_latest_voltage(volts: F64, last_volts: F64) -> Bool {
-  if Probe.read called {
-    last Probe.read returned :volts(reading) and volts == reading
-  } else {
-    volts == last_volts
-  }
+spec fn is_latest_voltage(volts: F64, last_volts: F64, setup: Setup) -> Bool {
+  if Probe.read called { is_latest_reading(volts, setup) } else { volts == last_volts }
+}
+
+spec fn is_latest_reading(volts: F64, setup: Setup) -> Bool {
+  last Probe.read returned :volts(reading) and volts == corrected(reading, setup)
+}
+
+spec fn is_any_reading_infinite(setup: Setup) -> Bool {
+  any Probe.read returned :volts(reading) { corrected(reading, setup) == F64.infinity() }
 }
 
 const tick_ms = 1000
