@@ -1,6 +1,6 @@
 # discharge
 
-A library for a cable test station's Rust program. It works out how long a cable's charge needs to decay, sleeps for that long while the operator sees a countdown, and reads the station's probe. A reading is *low* if it's below the safe voltage, and a high one extends the wait.
+A library for a cable test station's Rust program. It works out how long a cable's charge needs to decay, sleeps for that long while the operator sees a countdown, and reads the station's probe. It corrects each reading by the probe's calibration factor. A reading is *low* if its corrected voltage is below the safe voltage, unless it's at the top of the probe's range. A high one extends the wait.
 
 ## Which call to use
 **Use `wait_until_confirmed` wherever an operator will unplug the cable.** It needs several low readings in a row, some time apart, and it gives up on a cable that won't discharge, so that someone can be told to ground it.
@@ -58,6 +58,7 @@ async fn after_test(panel: &mut impl Panel, probe: &impl Probe) -> Result<(), st
         bleed_ohms: 1e6,
         safe_volts: 50.0,
         probe_max_volts: 1000.0,
+        calibration_factor: 1.02,
     };
     let confirmation = Confirmation {
         count: 3,
@@ -71,20 +72,31 @@ async fn after_test(panel: &mut impl Panel, probe: &impl Probe) -> Result<(), st
 ```
 
 - `count` is how many low readings in a row clear the cable, and `gap_ms` is the fewest milliseconds between readings. Each has to be 1 or more. A high reading starts the count over, and is followed by the gap or its own computed wait, whichever is longer.
-- `limit_ms`, 0 or more, is the most that the call may sleep in all. Time spent in your display or probe doesn't count. As soon as no readings could clear the cable within it, the call ends with `Fault::OutOfTime`, whose text says to ground the cable. That may be before anything is shown or read.
+- `limit_ms`, 0 or more, is the most that the call may sleep in all. Time spent in your display or probe doesn't count. As soon as no readings could clear the cable within it, the call ends with `Fault::OutOfTime`. That may be before anything is shown or read.
 - Success and `OutOfTime` both give you a `Record`: the latest voltage, the number of readings taken and the milliseconds slept.
-- `wait_until_safe(&setup, 5000.0, panel, probe)` takes no `Confirmation`, and returns just the reading.
+- `wait_until_safe(&setup, 5000.0, panel, probe)` takes no `Confirmation`, and returns just the corrected voltage.
 
 For both waits:
 
-- **After any error, treat the cable as charged, and tell the operator yourself.** The library shows no error, so the display keeps its last message. That may be a countdown of 0, or the previous cable's verdict if you haven't cleared it. A reading that's negative, not finite or above the probe's range gives `Fault::BadReading`, so an open bleed resistor that leaves a cable above that range may give it in place of `OutOfTime`. Impossible arguments, such as a safe voltage above the probe's range, are refused before anything runs.
+- **After any error, treat the cable as charged, and tell the operator yourself.** Every `Fault`'s text says to ground the cable, but that of a `stet::Error::Call` doesn't. The library shows no error, so the display keeps its last message. That may be a countdown of 0, or the previous cable's verdict if you haven't cleared it. A reading that's negative, not finite or above the probe's range gives `Fault::BadReading`, so an open bleed resistor that leaves a cable above that range may give it in place of `OutOfTime`. Impossible arguments, such as a safe voltage above the probe's range, are refused before anything runs.
 - **A probe that gives no reading is `Fault::ProbeFailed`,** whether its driver answers `Failed`, `TimedOut` or `Canceled`. If it answers `Malformed`, that's a `BadReading`.
 - **An error from your `Panel` or `Probe` ends the call at once.** You get `stet::Error::Call`, whose `kind` is `Aborted` and whose `cause` is your error. Nothing more is shown or read. That goes for `show_safe` too: the reading was low, but the call returns the error and not the reading. If the wait should go on without a display, have `show_countdown`, `show_still_charged` and `show_unconfirmed` return `Ok`.
 - **Timing out a silent probe is its driver's job.** Both calls wait for as long as it takes to answer. Drop the future to give up on either, at any point.
 - `wait_ms(&setup, volts)` gives just the computed wait, which is R × C × ln(volts / safe_volts), rounded up to a whole millisecond.
 
-## Updating a station that was written before the confirmed wait
-`wait_until_safe` and `wait_ms` behave as before, but up to three changes are needed to keep building:
+## The calibration factor
+Set `calibration_factor` from the probe's certificate: the true voltage is its reading times that factor. With 1.25, a reading of 48 is 60 V. Use 1 if the probe has none, or if your driver already applies it.
+
+- A factor that's below 0.5, above 2 or not a number is likely a typing slip, such as 102 for 1.02. All three calls refuse it as an `InvalidArgument`, before anything is shown or read.
+- Both waits use the corrected voltage in place of the reading: to compare with `safe_volts`, to work out the next wait, in every message, and in what's returned, including the `Record`.
+- The last measured voltage comes from another meter, so it isn't corrected. Nor is the voltage that you give `wait_ms`.
+- `probe_max_volts` is the most that the probe itself reads, and a bad reading is judged before it's corrected. So a corrected voltage may be above it.
+- **A reading at the top of the range never clears a cable,** since the probe may read that for any higher voltage. With a range of 60 V and a factor of 0.75, a reading of 60 is shown as still charged at 45 V, even if the safe voltage is 50 V. The next wait is 1 ms, or the gap in the confirmed wait.
+
+## Updating an older station
+**If it was written before the calibration factor,** add `calibration_factor: 1.0` to each `Setup`, or the probe's own factor. That's all that it needs to keep building. With 1, every answer is as before, except that the text of each `Fault` but `OutOfTime` now ends with "; the cable must be treated as charged, and must be grounded".
+
+**If it was also written before the confirmed wait,** it needs up to three more changes:
 1. Add `show_unconfirmed` to each `Panel`. Only the confirmed wait calls it, for a low reading that doesn't complete the count. Make sure that nobody could take it for the verdict:
    ```rust
    fn show_unconfirmed(&mut self, volts: f64, place: i64, count: i64) -> Result<(), stet::BoxError> {
@@ -97,21 +109,26 @@ For both waits:
 
 ## How it's checked
 **Proved of `wait_until_confirmed`,** for all inputs and all that the probe can answer:
-- A cable is declared safe only if its latest readings, as many as the count, were all valid and low. The first such run does clear it, and nothing is shown after that.
+- A cable is declared safe only if its latest readings, as many as the count, were all valid and low. The voltage that's shown is the last one's, corrected, and is below the threshold. A reading at the top of the probe's range is never low. The first such run does clear the cable, and nothing is shown after that.
 - At least the gap is slept between any two readings. Each reading follows the whole wait that's due, with the same countdown as `wait_until_safe`'s.
 - It never sleeps more than the limit in all, and takes at most limit / gap + 1 readings.
 - It starts a wait only if low readings from then on would complete the count within the limit, and gives up only if they wouldn't.
-- Each valid reading is shown once, as it was read, before the next wait or giving up: as still charged, with its true place in the count, or as safe.
-- The record holds the latest voltage, and the true number of readings and time slept.
+- Each valid reading is shown once, corrected, before the next wait or giving up: as still charged, with its true place in the count, or as safe.
+- The record holds the latest corrected voltage, or the last measured one as it was given if nothing was read, and the true number of readings and time slept.
 - No valid reading or argument is refused. A reading that was rejected ends the call, and each other `Fault` is given when its own cause has happened, and only then.
 
 **Proved of `wait_until_safe`,** for all inputs and all that the probe can answer:
-- A cable is declared safe only if the latest reading is below the threshold, and that reading is the one that's shown and returned. The first such reading does clear it, and nothing is shown after that. A reading at the top of the probe's range never does.
-- Before each reading, the library sleeps for the whole wait that it computed from the latest voltage, and it asks for no other sleep.
+- A cable is declared safe only if the latest reading's corrected voltage is below the threshold, and that voltage is the one that's shown and returned. The first low reading does clear it, and nothing is shown after that. A reading at the top of the probe's range never does, whatever the factor.
+- Before each reading, the library sleeps for the whole wait that it computed from the latest voltage, and it asks for no other sleep. That's the last measured voltage as it was given, and from then on the corrected reading, whose wait is at least 1 ms.
 - The countdown shows exactly the time that's still to be slept, however long the wait. It's shown as a wait begins, and at each whole second down to 0.
-- Each reading that's too high is shown once, as it was read, before the next wait is worked out.
-- No reading from zero to the top of the probe's range is rejected, whatever that range is. Nor is any possible setup or last voltage refused as an argument. These proofs are in proved.stet.
+- Each reading that's too high is shown once, corrected, before the next wait is worked out.
+- No reading from zero to the top of the probe's range is rejected, whatever that range is. Nor is any possible setup or last voltage refused as an argument, and a factor is accepted only if it's from 0.5 to 2. These proofs are in proved.stet.
 - A reading that was rejected ends the call with `BadReading`, and the cable isn't declared safe. Each `Fault` is given when its own cause has happened, and only then.
+
+**Proved of the correction,** which both waits share:
+- With a factor of 1, a reading keeps its value, and it's low just when it's below the safe voltage.
+- A factor above 1 never makes a reading smaller.
+- A reading that corrects to infinity ends the call with `WaitTooLong`.
 
 **Proved of the computed wait,** for the exact values of the floats that were passed:
 - It's zero if the voltage is below the threshold, and only then. At the threshold it's 1 ms.
@@ -123,6 +140,7 @@ None of the three calls panics by itself, unless it runs out of stack or memory.
 
 **Where the proofs stop:**
 - They use (1 + x/n)ⁿ in place of eˣ, where x is the wait divided by RC and n is 2¹²⁸. They show that this is more than volts / safe_volts at the wait, and that a millisecond earlier it's at most that, give or take one part in 2¹⁹¹. That eˣ is larger still, but only just, is a textbook fact that isn't proved here. By a calculation on paper, the wait may be 1 ms over if the exact time is less than 2⁻⁵⁰ ms short of a whole millisecond.
+- The corrected voltage is a rounded floating-point product, and the wait is worked out from that.
 - They trust the system's timer, Stet's big integers, and `units` in decay.stet, which says what a float's bits mean.
 - They end at the calls of your `Panel` and `Probe`. They don't say what the display draws, or what the call returns if your code gives an error. Nor do they cover how your driver's `TimedOut`, `Canceled` or `Malformed` gets to the library.
 - They don't say that `wait_until_safe` ends, since it needn't. For `wait_until_confirmed` they limit the sleep and the readings, and show that working out each wait ends. That the whole call then ends, if the probe and the display answer, is reasoned and tested.
@@ -132,5 +150,6 @@ None of the three calls panics by itself, unless it runs out of stack or memory.
 **Only tested:**
 - That the wait agrees with R × C × ln(volts / safe_volts) itself. It's compared with a separate model in high precision.
 - That a slow display lengthens the wait and uses none of the limit, and the text of each `Fault`.
-- That no other readings could clear a cable sooner than all low ones, which is why giving up loses nothing. Generated runs are cleared with a limit of exactly the time that they need. The confirmed wait is also compared with a plain model.
-- The Rust side: impossible readings and arguments, probes of many ranges, an error from the `Panel` at each message, a `Panel` that panics, an error from the `Probe`, a driver that gives up on a reading, real sleeps, early polls, dropping the call, several cables at once, and the demo. test/hosts.sh runs those tests.
+- That no other readings could clear a cable sooner than all low ones, which is why giving up loses nothing. Generated runs are cleared with a limit of exactly the time that they need.
+- That both waits agree with plain models, with many factors.
+- The Rust side: impossible readings and arguments, probes of many ranges and factors, an error from the `Panel` at each message, a `Panel` that panics, an error from the `Probe`, a driver that gives up on a reading, real sleeps, early polls, dropping the call, several cables at once, and the demo. test/hosts.sh runs those tests.
