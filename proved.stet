@@ -30,6 +30,10 @@ pub proof fn only_impossible_numbers_are_refused(x: F64) {
   claim (CalibrationFactor.of(x) is not none) == (0.5 <= x <= 2.0)
 }
 
+pub proof fn no_setup_has_an_odd_factor(setup: Setup) {
+  claim 0.5 <= setup.calibration_factor <= 2.0
+}
+
 // Building a Setup that breaks its `where` would panic.
 pub fn build_any_valid_setup(
   farads: Positive,
