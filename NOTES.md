@@ -1,7 +1,7 @@
 # Notes
 
 ## Open questions
-- **Should a setup be refused if the top of the probe's range corrects to below the safe voltage?** Take a range of 60 V, a factor of 0.75 and a safe voltage of 50 V. By the ticket, a probe that's stuck at 60 would clear the cable at 45 V, which rule 6 forbids. Here the setup is accepted, and just that reading counts as high: the operator sees "still charged at 45 V". Refusing the setup would also keep the rule, but would stop a station whose other readings are sound.
+- **Should a setup be refused if the top of the probe's range corrects to below the safe voltage?** Take a range of 60 V, a factor of 0.75 and a safe voltage of 50 V. By the ticket, a probe that's stuck at 60 would clear the cable at 45 V, which rule 6 forbids. Here the setup is accepted, and just that reading counts as high: the operator sees "still charged at 45 V". The cable isn't known to be below the threshold, so rule 3's wait of zero doesn't apply. Refusing the setup would also keep the rule, but would stop a station whose other readings are sound.
 - **What if a valid reading corrects to infinity?** That takes a reading of about 9e307 V or more. Rule 7 accepts it, so here it's shown as still charged at infinity, and the call ends with `WaitTooLong`.
 
 ## Rules that must always hold

@@ -58,7 +58,7 @@ async fn after_test(panel: &mut impl Panel, probe: &impl Probe) -> Result<(), st
         bleed_ohms: 1e6,
         safe_volts: 50.0,
         probe_max_volts: 1000.0,
-        calibration_factor: 1.02,
+        calibration_factor: 1.0, // Use the one on your probe's certificate.
     };
     let confirmation = Confirmation {
         count: 3,
