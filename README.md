@@ -108,44 +108,48 @@ Set `calibration_factor` from the probe's certificate: the true voltage is its r
 3. `Fault` can now hold a voltage, so it's no longer `Eq`, `Hash`, `PartialOrd` or `Ord`. `==` still works. Take those derives off any type of yours that holds one, and to sort faults or use them as keys, use their text.
 
 ## How it's checked
-**Proved of `wait_until_confirmed`,** for all inputs and all that the probe can answer:
-- A cable is declared safe only if its latest readings, as many as the count, were all valid and low. The voltage that's shown is the last one's, corrected, and is below the threshold. A reading at the top of the probe's range is never low. The first such run does clear the cable, and nothing is shown after that.
-- At least the gap is slept between any two readings. Each reading follows the whole wait that's due, with the same countdown as `wait_until_safe`'s.
+The proofs cover all inputs, and all that the probe can answer. Their limits are listed after them.
+
+**Proved of both waits:**
+- A cable is declared safe only on a low reading, so never on one at the top of the probe's range. The voltage that's shown and returned is that reading's, corrected. Nothing is shown after that.
+- The probe is read only after the whole wait has been slept, and the library asks for no other sleep. The first wait is computed from the last measured voltage, as it was given. Each later one is computed from the latest corrected reading.
+- The countdown shows exactly the time that's still to be slept. It's shown as a wait begins, and at each whole second down to 0.
+- No wait begins until the latest reading has been shown, just once and corrected. A reading that isn't low is shown as still charged.
+- Every reading from zero to the top of the probe's range is accepted, and so is every valid argument.
+- A reading that's rejected ends the call with `BadReading`, and one that corrects to infinity ends it with `WaitTooLong`. Any other `Fault` is also given just when its own cause has happened. A call that ends with a `Fault` hasn't shown the cable as safe.
+
+**Proved of `wait_until_safe`:**
+- The first low reading clears the cable.
+- After any other valid reading, the next wait is at least 1 ms.
+
+**Proved of `wait_until_confirmed`:**
+- The cable is cleared as soon as `count` readings in a row are low, and no sooner. Until then, each low reading is shown with its true place in the count.
+- Between two readings it sleeps for the gap or the computed wait, whichever is longer.
 - It never sleeps more than the limit in all, and takes at most limit / gap + 1 readings.
-- It starts a wait only if low readings from then on would complete the count within the limit, and gives up only if they wouldn't.
-- Each valid reading is shown once, corrected, before the next wait or giving up: as still charged, with its true place in the count, or as safe.
-- The record holds the latest corrected voltage, or the last measured one as it was given if nothing was read, and the true number of readings and time slept.
-- No valid reading or argument is refused. A reading that was rejected ends the call, and each other `Fault` is given when its own cause has happened, and only then.
+- It gives up just when the count couldn't be completed within the limit, even if every reading from then on were low. It shows the latest reading first, and doesn't start the next wait.
+- The record holds the number of readings, the time slept and the latest corrected voltage. If nothing was read, it holds the last measured voltage.
 
-**Proved of `wait_until_safe`,** for all inputs and all that the probe can answer:
-- A cable is declared safe only if the latest reading's corrected voltage is below the threshold, and that voltage is the one that's shown and returned. The first low reading does clear it, and nothing is shown after that. A reading at the top of the probe's range never does, whatever the factor.
-- Before each reading, the library sleeps for the whole wait that it computed from the latest voltage, and it asks for no other sleep. That's the last measured voltage as it was given, and from then on the corrected reading, whose wait is at least 1 ms.
-- The countdown shows exactly the time that's still to be slept, however long the wait. It's shown as a wait begins, and at each whole second down to 0.
-- Each reading that's too high is shown once, corrected, before the next wait is worked out.
-- No reading from zero to the top of the probe's range is rejected, whatever that range is. Nor is any possible setup or last voltage refused as an argument, and a factor is accepted only if it's from 0.5 to 2. These proofs are in proved.stet.
-- A reading that was rejected ends the call with `BadReading`, and the cable isn't declared safe. Each `Fault` is given when its own cause has happened, and only then.
-
-**Proved of the correction,** which both waits share:
+**Proved of the calibration factor:**
+- A setup can only hold a factor from 0.5 to 2.
 - With a factor of 1, a reading keeps its value, and it's low just when it's below the safe voltage.
 - A factor above 1 never makes a reading smaller.
-- A reading that corrects to infinity ends the call with `WaitTooLong`.
 
-**Proved of the computed wait,** for the exact values of the floats that were passed:
-- It's zero if the voltage is below the threshold, and only then. At the threshold it's 1 ms.
-- From above the threshold, it's never shorter than the exact decay time.
-- It's no longer than it has to be: a millisecond less would be too short, apart from the tiny margin below. `WaitTooLong` is only given if 2⁶³ − 1 ms would be too short in the same sense.
+**Proved of the computed wait:**
+- It's zero if the voltage is below the safe voltage, and only then. At the safe voltage it's 1 ms.
+- From any higher voltage, it's never shorter than the exact decay time.
+- It's rounded up no further than the next whole millisecond, apart from the tiny margin below. It's only refused as `WaitTooLong` if it would be about 292 million years or more.
 - Working it out always ends.
 
-None of the three calls panics by itself, unless it runs out of stack or memory. That's proved too.
+It's also proved that none of the three calls panics by itself, unless it runs out of stack or memory.
 
 **Where the proofs stop:**
-- They use (1 + x/n)ⁿ in place of eˣ, where x is the wait divided by RC and n is 2¹²⁸. They show that this is more than volts / safe_volts at the wait, and that a millisecond earlier it's at most that, give or take one part in 2¹⁹¹. That eˣ is larger still, but only just, is a textbook fact that isn't proved here. By a calculation on paper, the wait may be 1 ms over if the exact time is less than 2⁻⁵⁰ ms short of a whole millisecond.
-- The corrected voltage is a rounded floating-point product, and the wait is worked out from that.
-- They trust the system's timer, Stet's big integers, and `units` in decay.stet, which says what a float's bits mean.
-- They end at the calls of your `Panel` and `Probe`. They don't say what the display draws, or what the call returns if your code gives an error. Nor do they cover how your driver's `TimedOut`, `Canceled` or `Malformed` gets to the library.
-- They don't say that `wait_until_safe` ends, since it needn't. For `wait_until_confirmed` they limit the sleep and the readings, and show that working out each wait ends. That the whole call then ends, if the probe and the display answer, is reasoned and tested.
+- **Time slept means the sleep that the library asks for.** The proofs trust the system's timer not to wake early. It may wake late, and your display and probe take time too, so a call can last longer than its limit, its countdown or its record says.
+- **Neither wait is proved to end.** So what's said above about clearing a cable or giving a `Fault` is proved of calls that do end. `wait_until_safe` may go on forever. That `wait_until_confirmed` ends, if the probe and the display answer, is only tested.
+- **They stop at your `Panel` and `Probe`.** They don't say that a reading is the cable's true voltage, what the display draws, or what happens when your code gives an error. Nor do they cover which `Fault` your driver's `TimedOut`, `Canceled` or `Malformed` becomes.
+- **The decay time rests on one textbook fact that isn't proved here.** The proofs use (1 + x/n)ⁿ in place of eˣ, where x is the wait divided by RC and n is 2¹²⁸. The fact is that eˣ is larger, but only just, so the difference can only lengthen a wait. By a calculation on paper, a wait may be 1 ms over if the exact time is less than 2⁻⁵⁰ ms short of a whole millisecond.
+- **"Exact" means for the floating-point numbers that are used:** the ones that you pass, and the corrected voltage, which is a rounded product. The proofs trust Stet's big integers, and `units` in decay.stet, which says what a float's bits mean.
 
-**Checked at run time:** the arguments, and each probe reading as it arrives from Rust.
+**Checked on every call:** invalid arguments and bad readings are caught by checks that run as they arrive from Rust. That those checks catch them is tested, and not proved.
 
 **Only tested:**
 - That the wait agrees with R × C × ln(volts / safe_volts) itself. It's compared with a separate model in high precision.
