@@ -25,3 +25,20 @@ I read each sentence against its claims, and tried nine slips in a scratch copy.
 - Not showing a reading that corrects to infinity. A test covers that.
 
 The claims about time slept count the sleeps that are asked for, and not time on the clock.
+
+## 2027-01-07, at 637668f: no bug found
+A second review, of what the first left out. I called the release build from Rust programs that aren't committed. I didn't check again what's called proved.
+
+- **A factor of 1** gave the same answers and messages as the library from before the factor (cab973c), in 20,000 generated runs of the two waits and `wait_ms`.
+- **The station's process** changed no answer with other rounding modes or tiny floats flushed to zero. No wait was shortened or lost by 23,000 signals, a fork, a date that jumps, a pause between calls, or having no file descriptors left. Under a tight memory limit, a call stopped without showing safe.
+- **Races:** 9,600 confirmed waits on 64 threads, mixed with dropped calls, all agreed. None of 36,000 waits of 1 ms ended early. Dropping either wait just after its timer fired, or with a low reading ready, showed nothing more. A driver's panic or error didn't affect the next call.
+- **README.md:** its example runs as written, and I tried the demo on 15 odd voltages. I updated both older stations by its steps, and they pass their own tests, apart from one each for the longer fault text. There was one snag: the `show_unconfirmed` to paste in says `stet::BoxError`, and the oldest demo imports only `BoxError`, so it didn't compile until I dropped `stet::`.
+
+### For the owner to decide
+These add to the seven above, and I saw each one. Unless it says otherwise, it's the confirmed wait with 1 µF, 1 MΩ, safe below 50 V, a range of 1000 V, a last voltage of 500 V, a count of 3, a gap of 500 ms and a limit of 10000 ms.
+
+8. **Mains hum gets past the confirmation.** README.md admits that enough dips in a row clear a cable, but its own gap of 500 ms is a whole number of cycles at both 50 and 60 Hz, so one dip tends to repeat. With a simulated probe that doesn't filter hum, a cable stuck at 55 V with 10 V of 50 Hz hum was cleared in 48 of 48 tries. One at 70 V with 30 V of hum was cleared in 44. With a gap of 507 ms, neither was ever cleared. Nor was one at 51 V with half a volt of random noise, at 500 ms. Should README.md require a probe that filters hum, or suggest another gap?
+9. **A meter that updates more slowly than the gap counts one dip several times.** With a gap of 100 ms, a meter that held one dip of 49 V for 400 ms cleared a cable at 500 V. `Probe.read` does ask for a new reading. Should README.md say that the gap has to be longer than the meter takes to update?
+10. **One executor's panic can stop every cable's wait.** I stopped a hand-written executor whose waker panics once its queue is gone. That killed the one timer thread in the crate that Stet generates. Another cable's wait, and a new one after it, each needed 3.3 s and hadn't ended after 20 s, with no error. With a waker that doesn't panic, both ended. Nothing was cleared, but nobody is told to ground the cable. I don't count it as a bug, since the panic is the caller's, but NOTES.md's rule 12 and README.md's "on any executor" don't mention it. Should they, and should it be reported to Stet?
+11. **A cable above the probe's range leaves a countdown of 0 on the display.** One stuck at 5000 V counts down to 0 and gives `BadReading`, with no "still charged". README.md admits this, and it's settled that the station shows faults. But if a station forgets to, the most dangerous cable looks finished. Should a wait that fails end by showing "do not unplug"?
+12. **A slip in the safe voltage isn't caught, as one in the factor is.** With 500 typed for 50, a cable at 450 V is confirmed as safe. Should the safe voltage have a ceiling?
