@@ -87,6 +87,10 @@ pub port Panel {
 
   // Declares the cable safe, and shows the reading that cleared it.
   show_safe(volts: F64)
+
+  // Warns that the wait has ended without clearing the cable. `reason` is the fault's text, which
+  // says to ground it. This has to replace any countdown or verdict that's on the display.
+  show_not_cleared(reason: Str)
 }
 
 // Why a cable wasn't declared safe.

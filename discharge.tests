@@ -98,7 +98,13 @@ ScriptedProbe is Probe {
   }
 }
 
-type Message = countdown(Int) | still_charged(F64) | unconfirmed(F64, Int, Int) | safe(F64)
+type Message =
+  | countdown(Int)
+  | still_charged(F64)
+  | unconfirmed(F64, Int, Int)
+  | safe(F64)
+  | not_cleared(Text)
+
 type FakePanel { shown: List<Message> = [] }
 
 FakePanel is Panel {
@@ -110,6 +116,7 @@ FakePanel is Panel {
   }
 
   fn show_safe(edit self, volts: F64) { @shown.push(:safe(volts)) }
+  fn show_not_cleared(edit self, reason: Str) { @shown.push(:not_cleared(reason)) }
 }
 
 with Panel = FakePanel {}
@@ -167,6 +174,7 @@ TimedPanel is Panel {
   fn show_still_charged(edit self, _volts: F64) {}
   fn show_unconfirmed(edit self, _volts: F64, _place: Int, _count: Int) {}
   fn show_safe(edit self, _volts: F64) {}
+  fn show_not_cleared(edit self, _reason: Str) {}
 }
 
 test "a countdown of minutes or hours shows the true time left, on every second"
@@ -191,6 +199,7 @@ SlowPanel is Panel {
   fn show_still_charged(self, _volts: F64) { Sim.delay(300) }
   fn show_unconfirmed(self, _volts: F64, _place: Int, _count: Int) { Sim.delay(300) }
   fn show_safe(self, _volts: F64) { Sim.delay(300) }
+  fn show_not_cleared(self, _reason: Str) { Sim.delay(300) }
 }
 
 test "the time that the display takes is added to the wait"

@@ -62,6 +62,7 @@ NoDisplay is Panel {
   fn show_still_charged(self, _volts: F64) {}
   fn show_unconfirmed(self, _volts: F64, _place: Int, _count: Int) {}
   fn show_safe(self, _volts: F64) {}
+  fn show_not_cleared(self, _reason: Str) {}
 }
 
 // So would passing an export a value that breaks its `require`, or the type of its parameter.

@@ -66,6 +66,10 @@ impl Panel for Terminal {
     fn show_safe(&mut self, volts: f64) -> Result<(), BoxError> {
         Ok(writeln!(stdout(), "SAFE: the probe reads {volts} V")?)
     }
+
+    fn show_not_cleared(&mut self, reason: String) -> Result<(), BoxError> {
+        Ok(writeln!(stdout(), "DO NOT UNPLUG: not cleared: {reason}")?)
+    }
 }
 
 enum Demo {

@@ -71,6 +71,7 @@ struct RecordingPanel {
     still_charged: Vec<f64>,
     unconfirmed: Vec<(f64, i64, i64)>,
     safe: Vec<f64>,
+    not_cleared: Vec<String>,
 }
 
 impl Panel for RecordingPanel {
@@ -91,6 +92,11 @@ impl Panel for RecordingPanel {
 
     fn show_safe(&mut self, volts: f64) -> Result<(), BoxError> {
         self.safe.push(volts);
+        Ok(())
+    }
+
+    fn show_not_cleared(&mut self, reason: String) -> Result<(), BoxError> {
+        self.not_cleared.push(reason);
         Ok(())
     }
 }
@@ -248,12 +254,13 @@ fn an_error_in_the_probes_driver_ends_the_call() {
     assert!(panel.safe.is_empty());
 }
 
-#[derive(Clone, Copy, Debug, PartialEq)]
+#[derive(Clone, Debug, PartialEq)]
 enum Message {
     Countdown(i64),
     StillCharged(f64),
     Unconfirmed(f64, i64, i64),
     Safe(f64),
+    NotCleared(String),
 }
 
 /// Notes each message that it's given, and breaks on just the one at `breaks_at`.
@@ -297,6 +304,10 @@ impl Panel for BrokenPanel {
     fn show_safe(&mut self, volts: f64) -> Result<(), BoxError> {
         self.show(Message::Safe(volts))
     }
+
+    fn show_not_cleared(&mut self, reason: String) -> Result<(), BoxError> {
+        self.show(Message::NotCleared(reason))
+    }
 }
 
 #[test]
@@ -311,7 +322,7 @@ fn an_error_from_the_panel_ends_the_call_at_that_message() {
         (Message::Countdown(0), 1),
         (Message::Safe(49.0), 2),
     ];
-    let messages = steps.map(|(message, _)| message);
+    let messages = steps.clone().map(|(message, _)| message);
 
     for (at, (_, reads)) in steps.into_iter().enumerate() {
         let probe = ScriptedProbe::reading(&[500.0, 49.0]);
@@ -532,6 +543,10 @@ impl Panel for SlowPanel {
     fn show_safe(&mut self, volts: f64) -> Result<(), BoxError> {
         self.show(Message::Safe(volts))
     }
+
+    fn show_not_cleared(&mut self, reason: String) -> Result<(), BoxError> {
+        self.show(Message::NotCleared(reason))
+    }
 }
 
 #[test]
@@ -611,7 +626,7 @@ fn an_error_from_the_panel_ends_the_confirmed_wait_at_that_message() {
         (Message::Countdown(0), 3),
         (Message::Safe(20.0), 4),
     ];
-    let messages = steps.map(|(message, _)| message);
+    let messages = steps.clone().map(|(message, _)| message);
 
     for (at, (_, reads)) in steps.into_iter().enumerate() {
         let probe = ScriptedProbe::reading(&[50.0, 40.0, 30.0, 20.0]);
