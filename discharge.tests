@@ -121,6 +121,12 @@ FakePanel is Panel {
 
 with Panel = FakePanel {}
 
+fn not_cleared(fault: Fault) -> Message { :not_cleared("{fault}") }
+
+const gave_up = Message.not_cleared(
+  "the cable can't be cleared in time: it must be treated as charged, and must be grounded"
+)
+
 fn script(take readings: List<F64>) -> ScriptedProbe {
   sim.set_max_delay(0ms)
   ScriptedProbe { readings, start: Clock.monotonic() }
@@ -219,6 +225,11 @@ test "a reading of 20 kV on a 40 kV probe extends the wait"
   expect Probe.read_at_ms == [0, 11_983, 11_983 + 13_370]
 }
 
+// An interrupted call shows nothing more.
+fn warning_of(fault: Fault) -> List<Message> {
+  if fault is :interrupted { [] } else { [not_cleared(fault)] }
+}
+
 test "a fault ends the call, though the next reading would be low" with Probe = script([1.0]) {
   (answer, fault) = each(
     (Probe.read.malformed, Fault.bad_reading),
@@ -237,7 +248,7 @@ test "a fault ends the call, though the next reading would be low" with Probe = 
 
   expect found == fault
   expect Probe.read.calls.size == 2
-  expect Panel.show_safe never called
+  expect Panel.readings() == [Message.still_charged(100.0)] + warning_of(fault)
 }
 
 test "a wait that's too long to count ends the call, with no countdown for it"
@@ -245,7 +256,13 @@ test "a wait that's too long to count ends the call, with no countdown for it"
   last_volts = each(0.0, 5000.0)
   slow = Setup { ..station, capacitance_farads: 1e12 }
   expect wait_until_safe(slow, last_volts) fails :wait_too_long
-  expect Panel.shown == if last_volts == 0.0 { [:countdown(0), :still_charged(5000.0)] } else { [] }
+  before: List<Message> = if last_volts == 0.0 {
+    [:countdown(0), :still_charged(5000.0)]
+  } else {
+    []
+  }
+
+  expect Panel.shown == before + [not_cleared(:wait_too_long)]
 }
 
 fn message_for(fault: Fault) -> Text { "{fault}" }
@@ -266,6 +283,7 @@ expect message_for(:out_of_time(record_of(500.0, 3, 6909)))
 test "a sleep that's cut short doesn't lead to a reading" with Probe = script([1.0]) {
   expect tasks.limit_waits(9210ms, () => wait_until_safe(station, 5000.0)) fails :interrupted
   expect Probe.read never called
+  expect Panel.shown.last() == :countdown(1000)
 }
 
 test "a probe that's stuck at the top of its range never clears the cable"
@@ -399,16 +417,17 @@ test "a fault partway through the count ends the call" with Probe = script([1.0]
 
   expect found == fault
   expect Probe.read.calls.size == 3
-  expect Panel.readings() == [:unconfirmed(40.0, 1, 3), :unconfirmed(30.0, 2, 3)]
+  expect Panel.readings()
+    == [Message.unconfirmed(40.0, 1, 3), :unconfirmed(30.0, 2, 3)] + warning_of(fault)
 }
 
 test "a wait that's too long to count ends the confirmed wait, even partway through the count"
     with Probe = script([40.0, 500.0]) {
   slow = Setup { ..bench, capacitance_farads: 1e12 }
   expect wait_until_confirmed(slow, 500.0, three_lows) fails :wait_too_long
-  expect Panel.shown == []
+  expect Panel.shown == [not_cleared(:wait_too_long)]
   expect wait_until_confirmed(slow, 10.0, three_lows) fails :wait_too_long
-  expect Panel.shown.last() == :still_charged(500.0)
+  expect Panel.shown.last_items(2) == [:still_charged(500.0), not_cleared(:wait_too_long)]
 }
 
 test "a gap that's cut short doesn't lead to a reading" with Probe = script([40.0, 30.0, 20.0]) {
@@ -417,6 +436,7 @@ test "a gap that's cut short doesn't lead to a reading" with Probe = script([40.
     () => wait_until_confirmed(bench, 500.0, three_lows),
   ) fails :interrupted
   expect Probe.read.calls.size == 2
+  expect Panel.shown.last() == :countdown(500)
 }
 
 // Returns the record of a confirmed wait that has to give up.
@@ -432,11 +452,11 @@ fn record_on_giving_up(
   panic("the cable was cleared")
 }
 
-test "a limit that's a millisecond short gives up with nothing shown or read"
+test "a limit that's a millisecond short gives up with only the warning shown, and nothing read"
     with Probe = script([40.0, 30.0, 20.0]) {
   confirmation = Confirmation { ..three_lows, limit_ms: 3302 }
   expect record_on_giving_up(500.0, confirmation) == record_of(500.0, 0, 0)
-  expect Panel.shown == []
+  expect Panel.shown == [gave_up]
   expect Probe.read never called
 }
 
@@ -451,8 +471,8 @@ test "it gives up on a cable with an open bleed resistor"
     with Probe = script(List.filled(9, 500.0)) {
   expect record_on_giving_up(500.0, three_lows) == record_of(500.0, 3, 6909)
   expect Probe.waits() == [2303, 2303, 2303]
-  expect Panel.readings() == List.filled(3, Message.still_charged(500.0))
-  expect Panel.shown.last() == :still_charged(500.0)
+  expect Panel.readings() == List.filled(3, Message.still_charged(500.0)) + [gave_up]
+  expect Panel.shown.last_items(2) == [:still_charged(500.0), gave_up]
 }
 
 test "it gives up on a cable that's stuck at the threshold"
@@ -460,7 +480,7 @@ test "it gives up on a cable that's stuck at the threshold"
   confirmation = Confirmation { ..three_lows, limit_ms: 5000 }
   expect record_on_giving_up(500.0, confirmation) == record_of(50.0, 4, 3803)
   expect Probe.waits() == [2303, 500, 500, 500]
-  expect Panel.readings() == List.filled(4, Message.still_charged(50.0))
+  expect Panel.readings() == List.filled(4, Message.still_charged(50.0)) + [gave_up]
 }
 
 const one_look = Confirmation { count: 1, gap_ms: 500, limit_ms: 0 }
@@ -472,7 +492,7 @@ test "a limit of zero allows one reading, which may clear the cable" with Probe 
 
 test "a high reading is shown before giving up" with Probe = script([60.0]) {
   expect record_on_giving_up(10.0, one_look) == record_of(60.0, 1, 0)
-  expect Panel.shown == [:countdown(0), :still_charged(60.0)]
+  expect Panel.shown == [:countdown(0), :still_charged(60.0), gave_up]
 }
 
 test "a total that's too large to count gives up at once" with Probe = script([]) {
@@ -480,7 +500,7 @@ test "a total that's too large to count gives up at once" with Probe = script([]
   (count, gap_ms) = each((1 << 62, 1 << 62), (most, most), (2, most), (most, 1), (5, 1 << 62))
   confirmation = Confirmation { count, gap_ms, limit_ms: most }
   expect record_on_giving_up(500.0, confirmation) == record_of(500.0, 0, 0)
-  expect Panel.shown == []
+  expect Panel.shown == [gave_up]
 }
 
 test "so does one that only grows too large after a reading" with Probe = script([500.0]) {
@@ -520,6 +540,7 @@ fn modeled(
     }
   }
 
+  if not is_cleared { shown.push(gave_up) }
   record = record_of(taken.last() else last_volts, u64(taken.size), waits.sum())
   Outcome { is_cleared, record, waits, shown }
 }
@@ -671,13 +692,13 @@ test "a valid reading may correct to above the range, and giving up records that
     with Probe = script(List.filled(9, 900.0)) {
   expect record_on_giving_up(500.0, three_lows, calibrated(1.25)) == record_of(1125.0, 3, 8531)
   expect Probe.waits() == [2303, 3114, 3114]
-  expect Panel.readings() == List.filled(3, Message.still_charged(1125.0))
+  expect Panel.readings() == List.filled(3, Message.still_charged(1125.0)) + [gave_up]
 }
 
 test "giving up at once records the last voltage as it was given" with Probe = script([]) {
   confirmation = Confirmation { ..three_lows, limit_ms: 3302 }
   expect record_on_giving_up(500.0, confirmation, calibrated(1.25)) == record_of(500.0, 0, 0)
-  expect Panel.shown == []
+  expect Panel.shown == [gave_up]
 }
 
 test "the last voltage isn't corrected" with Probe = script([10.0]) {
@@ -736,6 +757,7 @@ test "the top of the range starts the count over, and the confirmed wait gives u
     :unconfirmed(30.0, 2, 3),
     :still_charged(45.0),
     :still_charged(45.0),
+    gave_up,
   ]
 }
 
@@ -743,13 +765,8 @@ const widest = Setup { ..bench, probe_max_volts: F64.max_value(), calibration_fa
 
 test "a reading that corrects to infinity is shown, and its wait is too long to count"
     with Probe = script([each(9e307, F64.max_value()), 1.0]) {
-  if each(false, true) {
-    expect wait_until_confirmed(widest, 0.0, three_lows) fails :wait_too_long
-  } else {
-    expect wait_until_safe(widest, 0.0) fails :wait_too_long
-  }
-
-  expect Panel.shown == [:countdown(0), :still_charged(F64.infinity())]
+  expect either_wait(widest, 0.0) fails :wait_too_long
+  expect Panel.shown == [:countdown(0), :still_charged(F64.infinity()), not_cleared(:wait_too_long)]
 }
 
 test "one that corrects to the largest number has an ordinary wait"
@@ -757,4 +774,38 @@ test "one that corrects to the largest number has an ordinary wait"
   expect wait_until_safe(widest, 0.0) == 2.0
   expect Probe.waits() == [0, 705_871]
   expect Panel.readings() == [:still_charged(F64.max_value()), :safe(2.0)]
+}
+
+test "giving up at once doesn't leave the previous cable's verdict on the display"
+    with Probe = script([3.0, 3.0, 3.0]) {
+  _ = wait_until_confirmed(bench, 500.0, three_lows)
+  confirmation = Confirmation { ..three_lows, limit_ms: 3000 }
+  expect record_on_giving_up(5000.0, confirmation) == record_of(5000.0, 0, 0)
+  expect Panel.shown.last_items(2) == [:safe(3.0), gave_up]
+  expect Probe.read.calls.size == 3
+}
+
+fn either_wait(setup: Setup, last_volts: Volts) {
+  if each(false, true) {
+    _ = wait_until_confirmed(setup, last_volts, three_lows)
+  } else {
+    _ = wait_until_safe(setup, last_volts)
+  }
+}
+
+test "a bad reading or none doesn't leave a countdown of 0 on the display" with Probe = script([]) {
+  (answer, fault) = each(
+    (Probe.read.malformed, Fault.bad_reading),
+    (Probe.read.failed("no contact"), Fault.probe_failed("no contact")),
+  )
+  Probe.read.answer_next(answer)
+  expect either_wait(bench, 500.0) fails found and found == fault
+  expect Panel.shown
+    == [:countdown(2303), :countdown(2000), :countdown(1000), :countdown(0), not_cleared(fault)]
+}
+
+test "a first wait that's too long to count shows only the warning" with Probe = script([]) {
+  slow = Setup { ..bench, capacitance_farads: 1e10, bleed_ohms: 1e10 }
+  expect either_wait(slow, 500.0) fails :wait_too_long
+  expect Panel.shown == [not_cleared(:wait_too_long)]
 }

@@ -107,6 +107,8 @@ fn an_open_bleed_resistor_ends_with_a_warning_to_ground_the_cable() {
     assert_eq!(
         String::from_utf8(output.stdout).unwrap(),
         one_wait.repeat(3)
+            + "DO NOT UNPLUG: not cleared: the cable can't be cleared in time: \
+            it must be treated as charged, and must be grounded\n"
     );
     assert_eq!(
         String::from_utf8(output.stderr).unwrap(),
@@ -120,6 +122,13 @@ fn an_open_bleed_resistor_ends_with_a_warning_to_ground_the_cable() {
 fn so_does_one_that_leaves_the_cable_above_the_probes_range() {
     let output = station(&["--open-resistor", "1001"]);
     assert_eq!(output.status.code(), Some(1));
+    assert_eq!(
+        String::from_utf8(output.stdout).unwrap().lines().last(),
+        Some(
+            "DO NOT UNPLUG: not cleared: the probe's reading was negative, not finite or above \
+            its range; the cable must be treated as charged, and must be grounded"
+        )
+    );
     assert_eq!(
         String::from_utf8(output.stderr).unwrap(),
         "DO NOT UNPLUG: the probe's reading was negative, not finite or above its range; \

@@ -65,7 +65,7 @@ impl Probe for ScriptedProbe {
     }
 }
 
-#[derive(Default)]
+#[derive(Default, PartialEq)]
 struct RecordingPanel {
     countdown: Vec<i64>,
     still_charged: Vec<f64>,
@@ -236,15 +236,16 @@ fn a_reading_that_the_driver_gives_up_on_is_the_probes_fault() {
     }
 }
 
+struct Unplugged;
+
+impl Probe for Unplugged {
+    async fn read(&self, _max_volts: f64) -> Result<ProbeRead, BoxError> {
+        Err("unplugged".into())
+    }
+}
+
 #[test]
 fn an_error_in_the_probes_driver_ends_the_call() {
-    struct Unplugged;
-    impl Probe for Unplugged {
-        async fn read(&self, _max_volts: f64) -> Result<ProbeRead, BoxError> {
-            Err("unplugged".into())
-        }
-    }
-
     let (outcome, panel) = run(&SETUP, 0.0, &Unplugged);
     let Err(Error::Call(error)) = outcome else {
         panic!("{outcome:?}")
@@ -414,11 +415,11 @@ fn bad_arguments_are_refused_before_anything_runs() {
             is_refusal(wait_ms(&setup, volts).unwrap_err()),
             "{setup:?} {volts}"
         );
-        assert!(probe.reads() == 0 && panel.countdown.is_empty());
+        assert!(probe.reads() == 0 && panel == RecordingPanel::default());
 
         let (outcome, panel) = confirm(&setup, volts, &THREE_LOWS, &probe);
         assert!(is_refusal(outcome.unwrap_err()), "{setup:?} {volts}");
-        assert!(probe.reads() == 0 && panel.countdown.is_empty());
+        assert!(probe.reads() == 0 && panel == RecordingPanel::default());
     }
 }
 
@@ -456,7 +457,7 @@ fn the_station_can_give_up_on_a_long_wait_or_a_silent_probe() {
             .await
         });
         assert_eq!(probe.reads(), reads);
-        assert!(panel.safe.is_empty());
+        assert!(panel.safe.is_empty() && panel.not_cleared.is_empty());
     }
 }
 
@@ -666,7 +667,7 @@ fn a_count_a_gap_or_a_limit_thats_too_small_is_refused_before_anything_runs() {
             panic!("{confirmation:?}: {outcome:?}")
         };
         assert_eq!(error.kind, ErrorKind::InvalidArgument);
-        assert!(probe.reads() == 0 && panel.countdown.is_empty());
+        assert!(probe.reads() == 0 && panel == RecordingPanel::default());
     }
 }
 
@@ -712,7 +713,7 @@ fn the_station_can_drop_the_call_partway_through_the_count() {
         });
         assert_eq!(probe.reads(), reads);
         assert_eq!(panel.unconfirmed, [(40.0, 1, 2)]);
-        assert!(panel.safe.is_empty());
+        assert!(panel.safe.is_empty() && panel.not_cleared.is_empty());
     }
 }
 
@@ -794,4 +795,96 @@ fn a_probe_thats_stuck_at_a_top_that_corrects_to_a_safe_voltage_clears_nothing()
     assert_eq!(panel.countdown[..5], [0, 1, 0, 1, 0]);
     assert_eq!(panel.still_charged, vec![45.0; probe.reads()]);
     assert!(panel.safe.is_empty());
+}
+
+/// Runs one of the waits from 500 V, and returns its error.
+fn error_of(
+    is_confirmed: bool,
+    setup: &Setup,
+    panel: &mut impl Panel,
+    probe: &impl Probe,
+) -> Error<Fault> {
+    if is_confirmed {
+        block_on(wait_until_confirmed(setup, 500.0, &QUICK, panel, probe)).unwrap_err()
+    } else {
+        block_on(wait_until_safe(setup, 500.0, panel, probe)).unwrap_err()
+    }
+}
+
+#[test]
+fn a_fault_is_shown_last_and_an_error_from_the_panel_takes_its_place() {
+    let slow = Setup {
+        capacitance_farads: 1e10,
+        bleed_ohms: 1e10,
+        ..SETUP
+    };
+    let countdown = [Message::Countdown(24), Message::Countdown(0)];
+    let cases = [
+        (
+            SETUP,
+            ProbeRead::Volts(5000.0),
+            Fault::BadReading,
+            &countdown[..],
+        ),
+        (
+            SETUP,
+            ProbeRead::Failed("no contact".into()),
+            Fault::ProbeFailed("no contact".into()),
+            &countdown,
+        ),
+        (
+            SETUP,
+            ProbeRead::Canceled,
+            Fault::ProbeFailed("it gave up on the reading".into()),
+            &countdown,
+        ),
+        (slow, ProbeRead::Volts(1.0), Fault::WaitTooLong, &[]),
+    ];
+    for (setup, answer, fault, before) in cases {
+        let messages = [before, &[Message::NotCleared(fault.to_string())]].concat();
+        for is_confirmed in [false, true] {
+            let probe = ScriptedProbe::new([answer.clone()]);
+            let mut panel = BrokenPanel::new(before.len(), || Ok(()));
+            let error = error_of(is_confirmed, &setup, &mut panel, &probe);
+            assert_eq!(error.failed(), Some(fault.clone()));
+            assert_eq!(panel.given, messages);
+
+            let probe = ScriptedProbe::new([answer.clone()]);
+            let mut panel = BrokenPanel::new(before.len(), || Err("no display".into()));
+            let error = error_of(is_confirmed, &setup, &mut panel, &probe);
+            assert_eq!(cause_of_abort(error), "no display");
+            assert_eq!(panel.given, messages);
+        }
+    }
+}
+
+fn cause_of_abort(error: Error<Fault>) -> String {
+    let Error::Call(error) = error else {
+        panic!("{error:?}")
+    };
+    assert_eq!(error.kind, ErrorKind::Aborted);
+    error.cause.unwrap().to_string()
+}
+
+#[test]
+fn an_error_from_the_panel_on_giving_up_ends_the_call_with_that_error() {
+    let probe = ScriptedProbe::reading(&[500.0; 9]);
+    let mut panel = BrokenPanel::new(9, || Err("no display".into()));
+    let error = error_of(true, &SETUP, &mut panel, &probe);
+    assert_eq!(cause_of_abort(error), "no display");
+    let warning = Fault::OutOfTime(record(500.0, 3, 72)).to_string();
+    assert_eq!(
+        panel.given[8..],
+        [Message::StillCharged(500.0), Message::NotCleared(warning)]
+    );
+}
+
+#[test]
+fn nothing_is_shown_after_an_error_in_the_probes_driver() {
+    for is_confirmed in [false, true] {
+        let mut panel = BrokenPanel::new(0, || Ok(()));
+        let error = error_of(is_confirmed, &SETUP, &mut panel, &Unplugged);
+        assert_eq!(cause_of_abort(error), "unplugged");
+        assert_eq!(panel.given, [Message::Countdown(24), Message::Countdown(0)]);
+    }
 }
