@@ -175,6 +175,16 @@ export fn wait_until_safe(setup: Setup, last_volts: Volts) waits -> Volts fails 
 
   claim if fails { Panel.show_safe never called }
 
+  // A fault is the last thing that the operator is shown, unless the call was interrupted. The
+  // warning is shown just once, and never for a cable that's cleared.
+  claim if fails fault and fault is not :interrupted {
+    Panel.show_not_cleared("{fault}") called
+  } else {
+    Panel.show_not_cleared never called
+  }
+
+  claim after Panel.show_not_cleared returned _ { is_silent() }
+
   // The first low reading does clear it.
   claim succeeds == any Probe.read returned :volts(reading) { is_low_reading(reading, setup) }
 
@@ -289,6 +299,16 @@ export fn wait_until_confirmed(
   }
 
   claim if succeeds { Panel.show_safe(result.volts) called } else { Panel.show_safe never called }
+
+  // A fault is the last thing that the operator is shown, unless the call was interrupted. The
+  // warning is shown just once, and never for a cable that's cleared.
+  claim if fails fault and fault is not :interrupted {
+    Panel.show_not_cleared("{fault}") called
+  } else {
+    Panel.show_not_cleared never called
+  }
+
+  claim after Panel.show_not_cleared returned _ { is_silent() }
 
   // Whatever the factor, the operator is never told that a cable is safe at the threshold or above,
   // or on a reading that may stand for any higher voltage.
@@ -494,6 +514,12 @@ spec fn readings_shown() -> Int {
   Panel.show_still_charged.calls.size
     + Panel.show_unconfirmed.calls.size
     + Panel.show_safe.calls.size
+}
+
+spec fn is_silent() -> Bool {
+  readings_shown() == 0
+    and Panel.show_countdown never called
+    and Panel.show_not_cleared never called
 }
 
 // Whether this is the latest reading, the only one with no message, and no countdown came after it.
