@@ -2,7 +2,6 @@
 
 ## Open questions
 - **Should a setup be refused if the top of the probe's range corrects to below the safe voltage?** Take a range of 60 V, a factor of 0.75 and a safe voltage of 50 V. By the ticket, a probe that's stuck at 60 would clear the cable at 45 V, which rule 6 forbids. Here the setup is accepted, and just that reading counts as high: the operator sees "still charged at 45 V". The cable isn't known to be below the threshold, so rule 3's wait of zero doesn't apply. Refusing the setup would also keep the rule, but would stop a station whose other readings are sound.
-- **What if a valid reading corrects to infinity?** That takes a reading of about 9e307 V or more. Rule 7 accepts it, so here it's shown as still charged at infinity, and the call ends with `WaitTooLong`.
 
 ## Rules that must always hold
 1. A cable is only declared safe after a probe reading whose corrected voltage is below the threshold, and the operator is shown that very voltage.
@@ -19,6 +18,7 @@
 12. The confirmed wait ends if the probe and the display answer, and gives up only when no readings could still clear the cable within the limit.
 13. A reading's corrected voltage is the reading times the calibration factor, as an ordinary floating-point product. Both waits use it in place of the reading: to compare, to work out the next wait, in every message and in what's returned. No other voltage is corrected.
 14. A calibration factor of 1 changes no answer.
+15. When an uninterrupted wait returns a fault, its last message is "not cleared", with the fault's text. It's shown just once, and never for a cable that's cleared.
 
 ## Other rules
 - Capacitance, resistance, the threshold and the probe's range have to be finite and above zero. A zero is refused, since it's likely to be a setting that nobody filled in.
@@ -26,7 +26,9 @@
 - The safe voltage has to be within the probe's own range, even if the factor is above 1.
 - A reading at the top of the range is never low. If it corrects to below the safe voltage, it's followed by a wait of 1 ms, as one at the threshold is, or in the confirmed wait by the gap.
 - Every fault's text says to treat the cable as charged, and to ground it.
+- A refused argument, or a call that's dropped or interrupted, shows nothing more, so no "not cleared". Nor does `wait_ms` show its fault.
 - One computed wait that's too long to count gives `WaitTooLong`, with no record, in the confirmed wait too.
+- A valid reading that corrects to infinity is shown as still charged at infinity, and the call ends with `WaitTooLong`.
 - The last measured voltage only has to be finite and not negative. It may be above the probe's range, since the test's own meter may read far higher.
 - A reading of exactly the probe's range is valid, and so is -0.0, which is zero.
 - The time that the display takes is added to the wait, and never taken from it. So is any time that the executor is late by. The countdown then runs slow, and skips nothing.

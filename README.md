@@ -1,6 +1,6 @@
 # discharge
 
-A library for a cable test station's Rust program. It works out how long a cable's charge needs to decay, sleeps for that long while the operator sees a countdown, and reads the station's probe. It corrects each reading by the probe's calibration factor. A reading is *low* if its corrected voltage is below the safe voltage, unless it's at the top of the probe's range. A high one extends the wait.
+A library for a cable test station's Rust program. It works out how long a cable's charge needs to decay, sleeps for that long while the operator sees a countdown, and reads the station's probe. It corrects each reading by the probe's calibration factor. A reading is *low* if its corrected voltage is below the safe voltage, unless it's at the top of the probe's range. A high one extends the wait. A wait that ends with a fault shows "not cleared".
 
 ## Which call to use
 **Use `wait_until_confirmed` wherever an operator will unplug the cable.** It needs several low readings in a row, some time apart, and it gives up on a cable that won't discharge, so that someone can be told to ground it.
@@ -43,8 +43,11 @@ The first ends something like this:
 And the second:
 
     DO NOT UNPLUG: still at 500 V
+    DO NOT UNPLUG: not cleared: the cable can't be cleared in time: it must be treated as charged, and must be grounded
     record: 500 V, 3 readings, 3456 ms slept
     DO NOT UNPLUG: the cable can't be cleared in time: it must be treated as charged, and must be grounded
+
+The last line is the station's own warning, which it prints to standard error after any error.
 
 ## Use it
 Add `stet_discharge = { path = "dist/rust" }` to your dependencies. Implement `Probe` for your meter and `Panel` for your display, as station/src/main.rs does. Then, on any executor:
@@ -52,7 +55,18 @@ Add `stet_discharge = { path = "dist/rust" }` to your dependencies. Implement `P
 ```rust
 use stet_discharge::{stet, wait_until_confirmed, Confirmation, Fault, Panel, Probe, Setup};
 
-async fn after_test(panel: &mut impl Panel, probe: &impl Probe) -> Result<(), stet::Error<Fault>> {
+/// What your station has to tell the operator by itself.
+trait Station: Panel {
+    /// Replaces all that's on the display with "do not unplug".
+    fn clear_verdict(&mut self);
+    /// Warns the operator even if the display has failed, as a lamp or a buzzer can.
+    fn warn(&mut self, text: &str);
+}
+
+async fn after_test(station: &mut impl Station, probe: &impl Probe) -> Result<(), stet::Error<Fault>> {
+    // A call that's refused shows nothing, which would leave the previous cable's "safe" in view.
+    station.clear_verdict();
+
     let setup = Setup {
         capacitance_farads: 2e-6,
         bleed_ohms: 1e6,
@@ -65,22 +79,32 @@ async fn after_test(panel: &mut impl Panel, probe: &impl Probe) -> Result<(), st
         gap_ms: 500,
         limit_ms: 30_000,
     };
-    let record = wait_until_confirmed(&setup, 5000.0, &confirmation, panel, probe).await?;
-    println!("cleared at {} V", record.volts);
-    Ok(())
+    match wait_until_confirmed(&setup, 5000.0, &confirmation, station, probe).await {
+        Ok(record) => {
+            println!("cleared at {} V", record.volts);
+            Ok(())
+        }
+        Err(error) => {
+            // The library shows a Fault, but no other error.
+            station.warn(&format!("DO NOT UNPLUG, ground the cable: {error}"));
+            Err(error)
+        }
+    }
 }
 ```
 
 - `count` is how many low readings in a row clear the cable, and `gap_ms` is the fewest milliseconds between readings. Each has to be 1 or more. A high reading starts the count over, and is followed by the gap or its own computed wait, whichever is longer.
-- `limit_ms`, 0 or more, is the most that the call may sleep in all. Time spent in your display or probe doesn't count. As soon as no readings could clear the cable within it, the call ends with `Fault::OutOfTime`. That may be before anything is shown or read.
+- `limit_ms`, 0 or more, is the most that the call may sleep in all. Time spent in your display or probe doesn't count. As soon as no readings could clear the cable within it, the call ends with `Fault::OutOfTime`. That may be before any countdown or reading.
 - Success and `OutOfTime` both give you a `Record`: the latest voltage, the number of readings taken and the milliseconds slept.
 - `wait_until_safe(&setup, 5000.0, panel, probe)` takes no `Confirmation`, and returns just the corrected voltage.
 
 For both waits:
 
-- **After any error, treat the cable as charged, and tell the operator yourself.** Every `Fault`'s text says to ground the cable, but that of a `stet::Error::Call` doesn't. The library shows no error, so the display keeps its last message. That may be a countdown of 0, or the previous cable's verdict if you haven't cleared it. A reading that's negative, not finite or above the probe's range gives `Fault::BadReading`, so an open bleed resistor that leaves a cable above that range may give it in place of `OutOfTime`. Impossible arguments, such as a safe voltage above the probe's range, are refused before anything runs.
+- **A `Fault` is shown before it's returned.** `show_not_cleared` gets its text, which says to ground the cable. That's the last message, and it's shown once, even if nothing was shown before.
+- **Clear the previous verdict before the call, and warn the operator yourself after any error.** A refused argument, an error from your `Panel` or `Probe`, and a dropped or interrupted call show nothing more, so the display keeps its last message. That may be a countdown of 0, or the previous cable's verdict if you haven't cleared it. Treat the cable as charged, and say to ground it, since the text of a `stet::Error::Call` doesn't.
+- A reading that's negative, not finite or above the probe's range gives `Fault::BadReading`, so an open bleed resistor that leaves a cable above that range may give it in place of `OutOfTime`. Impossible arguments, such as a safe voltage above the probe's range, are refused before anything runs.
 - **A probe that gives no reading is `Fault::ProbeFailed`,** whether its driver answers `Failed`, `TimedOut` or `Canceled`. If it answers `Malformed`, that's a `BadReading`.
-- **An error from your `Panel` or `Probe` ends the call at once.** You get `stet::Error::Call`, whose `kind` is `Aborted` and whose `cause` is your error. Nothing more is shown or read. That goes for `show_safe` too: the reading was low, but the call returns the error and not the reading. If the wait should go on without a display, have `show_countdown`, `show_still_charged` and `show_unconfirmed` return `Ok`.
+- **An error from your `Panel` or `Probe` ends the call at once.** You get `stet::Error::Call`, whose `kind` is `Aborted` and whose `cause` is your error. Nothing more is shown or read. That goes for `show_safe` too: the reading was low, but the call returns the error and not the reading. And an error from `show_not_cleared` is returned in place of the `Fault`. If the wait should go on without a display, have `show_countdown`, `show_still_charged` and `show_unconfirmed` return `Ok`.
 - **Timing out a silent probe is its driver's job.** Both calls wait for as long as it takes to answer. Drop the future to give up on either, at any point.
 - `wait_ms(&setup, volts)` gives just the computed wait, which is R × C × ln(volts / safe_volts), rounded up to a whole millisecond.
 
@@ -94,12 +118,21 @@ Set `calibration_factor` from the probe's certificate: the true voltage is its r
 - **A reading at the top of the range never clears a cable,** since the probe may read that for any higher voltage. With a range of 60 V and a factor of 0.75, a reading of 60 is shown as still charged at 45 V, even if the safe voltage is 50 V. The next wait is 1 ms, or the gap in the confirmed wait.
 
 ## Updating an older station
-**If it was written before the calibration factor,** add `calibration_factor: 1.0` to each `Setup`, or the probe's own factor. That's all that it needs to keep building. With 1, every answer is as before, except that the text of each `Fault` but `OutOfTime` now ends with "; the cable must be treated as charged, and must be grounded".
+**If it was written before "not cleared",** add `show_not_cleared` to each `Panel`. That's all that it needs to keep building. Have it replace any countdown or verdict that's on the display:
+```rust
+fn show_not_cleared(&mut self, reason: String) -> Result<(), stet_discharge::stet::BoxError> {
+    println!("DO NOT UNPLUG: not cleared: {reason}");
+    Ok(())
+}
+```
+Keep the station's own warning after an error, and clear the verdict before each call, as the example above does.
+
+**If it was also written before the calibration factor,** add `calibration_factor: 1.0` to each `Setup`, or the probe's own factor. A factor of 1 changes no answer, but the text of each `Fault` but `OutOfTime` now ends with "; the cable must be treated as charged, and must be grounded".
 
 **If it was also written before the confirmed wait,** it needs up to three more changes:
 1. Add `show_unconfirmed` to each `Panel`. Only the confirmed wait calls it, for a low reading that doesn't complete the count. Make sure that nobody could take it for the verdict:
    ```rust
-   fn show_unconfirmed(&mut self, volts: f64, place: i64, count: i64) -> Result<(), stet::BoxError> {
+   fn show_unconfirmed(&mut self, volts: f64, place: i64, count: i64) -> Result<(), stet_discharge::stet::BoxError> {
        println!("DO NOT UNPLUG: {volts} V, {place} of {count}");
        Ok(())
    }
@@ -117,6 +150,7 @@ The proofs cover all inputs, and all that the probe can answer. Their limits are
 - No wait begins until the latest reading has been shown, just once and corrected. A reading that isn't low is shown as still charged.
 - Every reading from zero to the top of the probe's range is accepted, and so is every valid argument.
 - A reading that's rejected ends the call with `BadReading`, and one that corrects to infinity ends it with `WaitTooLong`. Any other `Fault` is also given just when its own cause has happened. A call that ends with a `Fault` hasn't shown the cable as safe.
+- A call that ends with any `Fault` but `Interrupted` shows "not cleared" with that fault's text, once, as its last message. One that clears the cable or is interrupted doesn't show it.
 
 **Proved of `wait_until_safe`:**
 - The first low reading clears the cable.

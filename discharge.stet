@@ -93,7 +93,7 @@ pub port Panel {
   show_not_cleared(reason: Str)
 }
 
-// Why a cable wasn't declared safe.
+// Why a cable wasn't declared safe. A wait shows each of these but `interrupted` as "not cleared".
 pub type Fault =
   // The probe's reading was negative, not finite or above its range.
   | bad_reading
@@ -259,23 +259,28 @@ export fn wait_until_safe(setup: Setup, last_volts: Volts) waits -> Volts fails 
       and Panel.show_still_charged.calls.size == Probe.read.calls.size
   }
 
-  var wait = wait_ms(setup, last_volts)
-  loop {
-    invariant count_down.calls.size == Probe.read.calls.size
-    invariant Panel.show_still_charged.calls.size == Probe.read.calls.size
+  {
+    var wait = wait_ms(setup, last_volts)
+    loop {
+      invariant count_down.calls.size == Probe.read.calls.size
+      invariant Panel.show_still_charged.calls.size == Probe.read.calls.size
 
-    count_down(wait)
-    (volts, is_low) = setup.correct(read_probe(setup.probe_max_volts))
-    if is_low {
-      Panel.show_safe(volts)
-      return volts
+      count_down(wait)
+      (volts, is_low) = setup.correct(read_probe(setup.probe_max_volts))
+      if is_low {
+        Panel.show_safe(volts)
+        return volts
+      }
+
+      Panel.show_still_charged(volts)
+
+      // The top of the range may correct to a voltage that needs no wait. A probe that was stuck
+      // there would then be read without a pause, and the caller would get no chance to give up.
+      wait = max(1, wait_ms(setup, finite(volts)))
     }
-
-    Panel.show_still_charged(volts)
-
-    // The top of the range may correct to a voltage that needs no wait. A probe that was stuck
-    // there would then be read without a pause, and the caller would get no chance to give up.
-    wait = max(1, wait_ms(setup, finite(volts)))
+  } catch fault {
+    warn_of(fault)
+    fail fault
   }
 }
 
@@ -409,45 +414,55 @@ export fn wait_until_confirmed(
   claim (fails :interrupted) == (is_sleep_cut_short() or Probe.read returned :canceled)
   claim never panics except ["deep recursion"]
 
-  var record = Record { volts: last_volts, readings: 0, slept_ms: 0 }
-  var lows = 0, wait = wait_ms(setup, last_volts)
-  loop {
-    invariant 0 <= lows < confirmation.count and lows <= record.readings
-    invariant record.readings == Probe.read.calls.size
-    invariant count_down.calls.size == record.readings
-    invariant wait_ms.calls.size == record.readings + 1
-    invariant readings_shown() == record.readings
-    invariant record.slept_ms * 1000 == slept_micros()
-    invariant if record.readings > 0 { wait >= confirmation.gap_ms }
-    invariant (record.readings - 1) * confirmation.gap_ms <= record.slept_ms
-    invariant lows == lows_in_a_row(setup)
-    invariant last wait_ms returned computed and wait == wait_due(computed, confirmation)
-    invariant after Probe.read returned _ { slept_micros() >= 0 }
+  {
+    var record = Record { volts: last_volts, readings: 0, slept_ms: 0 }
+    var lows = 0, wait = wait_ms(setup, last_volts)
+    loop {
+      invariant 0 <= lows < confirmation.count and lows <= record.readings
+      invariant record.readings == Probe.read.calls.size
+      invariant count_down.calls.size == record.readings
+      invariant wait_ms.calls.size == record.readings + 1
+      invariant readings_shown() == record.readings
+      invariant record.slept_ms * 1000 == slept_micros()
+      invariant if record.readings > 0 { wait >= confirmation.gap_ms }
+      invariant (record.readings - 1) * confirmation.gap_ms <= record.slept_ms
+      invariant lows == lows_in_a_row(setup)
+      invariant last wait_ms returned computed and wait == wait_due(computed, confirmation)
+      invariant after Probe.read returned _ { slept_micros() >= 0 }
 
-    if not confirmation.has_time(record.slept_ms, wait, lows) { fail Fault.out_of_time(record) }
+      if not confirmation.has_time(record.slept_ms, wait, lows) { fail Fault.out_of_time(record) }
 
-    count_down(wait)
-    (volts, is_low) = setup.correct(read_probe(setup.probe_max_volts))
-    lows = if is_low { lows + 1 } else { 0 }
-    if lows == 0 {
-      Panel.show_still_charged(volts)
-    } else if lows < confirmation.count {
-      Panel.show_unconfirmed(volts, lows, confirmation.count)
-    } else {
-      Panel.show_safe(volts)
+      count_down(wait)
+      (volts, is_low) = setup.correct(read_probe(setup.probe_max_volts))
+      lows = if is_low { lows + 1 } else { 0 }
+      if lows == 0 {
+        Panel.show_still_charged(volts)
+      } else if lows < confirmation.count {
+        Panel.show_unconfirmed(volts, lows, confirmation.count)
+      } else {
+        Panel.show_safe(volts)
+      }
+
+      record = Record {
+        volts: finite(volts),
+        readings: record.readings + 1,
+        slept_ms: record.slept_ms + wait,
+      }
+
+      if lows == confirmation.count { return record }
+
+      // A low reading's computed wait is zero, which leaves the gap.
+      wait = max(confirmation.gap_ms, wait_ms(setup, record.volts))
     }
-
-    record = Record {
-      volts: finite(volts),
-      readings: record.readings + 1,
-      slept_ms: record.slept_ms + wait,
-    }
-
-    if lows == confirmation.count { return record }
-
-    // A low reading's computed wait is zero, which leaves the gap.
-    wait = max(confirmation.gap_ms, wait_ms(setup, record.volts))
+  } catch fault {
+    warn_of(fault)
+    fail fault
   }
+}
+
+// Shows the fault that a wait is ending with. An interrupted call shows nothing more.
+fn warn_of(fault: Fault) {
+  if fault is not :interrupted { Panel.show_not_cleared("{fault}") }
 }
 
 // Returns a valid reading's corrected voltage, and whether it's low. The top of the range never is,
