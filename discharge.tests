@@ -809,3 +809,50 @@ test "a first wait that's too long to count shows only the warning" with Probe =
   expect either_wait(slow, 500.0) fails :wait_too_long
   expect Panel.shown == [not_cleared(:wait_too_long)]
 }
+
+test "a cable whose charge is coming back isn't cleared until it falls again"
+    with Probe = script([10.0, 30.0, 48.75, 60.0, 40.0, 30.0, 20.0]) {
+  expect wait_until_confirmed(bench, 500.0, three_lows) == record_of(20.0, 7, 5303)
+  expect Probe.waits() == [2303] + List.filled(6, 500)
+  expect Panel.readings() == [
+    :unconfirmed(10.0, 1, 3),
+    :unconfirmed(30.0, 1, 3),
+    :unconfirmed(48.75, 1, 3),
+    :still_charged(60.0),
+    :unconfirmed(40.0, 1, 3),
+    :unconfirmed(30.0, 2, 3),
+    :safe(20.0),
+  ]
+}
+
+test "exactly a tenth of the safe voltage isn't a rise" with Probe = script([40.0, 45.0, 45.0]) {
+  expect wait_until_confirmed(bench, 500.0, three_lows) == record_of(45.0, 3, 3303)
+}
+
+test "a rise is measured from the lowest reading in the count, and starts a new one" {
+  readings: [Volts; 5] = each(
+    [40.0, 44.0, 48.0, 47.0, 46.0],
+    [45.0, 10.0, 20.0, 19.0, 18.0],
+    [40.0, 45.0, 45.00000000000001, 49.0, 46.0],
+  )
+  outcome = observed(500.0, three_lows, readings)
+  expect outcome.record == record_of(readings[4], 5, 4303)
+  expect outcome.shown == [
+    :unconfirmed(readings[0], 1, 3),
+    :unconfirmed(readings[1], 2, 3),
+    :unconfirmed(readings[2], 1, 3),
+    :unconfirmed(readings[3], 2, 3),
+    :safe(readings[4]),
+  ]
+}
+
+test "a rise is in corrected volts, and giving up goes by the new count"
+    with Probe = script([5.0, 8.0, 0.0]) {
+  confirmation = Confirmation { ..three_lows, limit_ms: 3303 }
+  expect record_on_giving_up(500.0, confirmation, calibrated(2.0)) == record_of(16.0, 2, 2803)
+  expect Panel.readings() == [:unconfirmed(10.0, 1, 3), :unconfirmed(16.0, 1, 3), gave_up]
+}
+
+test "the single-reading wait has no rule about a rise" with Probe = script([48.75]) {
+  expect wait_until_safe(bench, 10.0) == 48.75
+}
