@@ -303,6 +303,17 @@ export fn wait_until_confirmed(
       }
   }
 
+  // A cable whose charge is coming back isn't cleared: none of those readings is more than a tenth
+  // of the safe voltage above an earlier one of them.
+  claim before Panel.show_safe {
+    reads = Probe.read.calls
+    every later in reads.size - confirmation.count..reads.size {
+      every earlier in reads.size - confirmation.count..later {
+        volts_of(reads[later], setup) <= volts_of(reads[earlier], setup) + setup.safe_volts / 10.0
+      }
+    }
+  }
+
   claim if succeeds { Panel.show_safe(result.volts) called } else { Panel.show_safe never called }
 
   // A fault is the last thing that the operator is shown, unless the call was interrupted. The
@@ -363,7 +374,7 @@ export fn wait_until_confirmed(
   // It starts a wait only if low readings from then on would complete the count within the limit,
   // and it gives up only if they wouldn't, without starting that wait.
   claim before count_down(ms) {
-    lows_in_a_row(setup) < confirmation.count and can_still_clear(ms, setup, confirmation)
+    current_count(setup) < confirmation.count and can_still_clear(ms, setup, confirmation)
   }
 
   claim if fails :out_of_time(_) {
@@ -373,7 +384,7 @@ export fn wait_until_confirmed(
       and not can_still_clear(wait_due(computed, confirmation), setup, confirmation)
   }
 
-  claim succeeds == (lows_in_a_row(setup) >= confirmation.count)
+  claim succeeds == (current_count(setup) >= confirmation.count)
 
   // Each reading gets one message, straight away, and nothing is shown after the verdict.
   claim before Panel.show_still_charged(shown) {
@@ -384,7 +395,7 @@ export fn wait_until_confirmed(
 
   claim before Panel.show_unconfirmed(shown, place, count) {
     is_unshown_reading(shown, setup)
-      and place == lows_in_a_row(setup)
+      and place == current_count(setup)
       and 0 < place < count
       and count == confirmation.count
   }
@@ -426,7 +437,7 @@ export fn wait_until_confirmed(
       invariant record.slept_ms * 1000 == slept_micros()
       invariant if record.readings > 0 { wait >= confirmation.gap_ms }
       invariant (record.readings - 1) * confirmation.gap_ms <= record.slept_ms
-      invariant lows == lows_in_a_row(setup)
+      invariant lows == current_count(setup)
       invariant last wait_ms returned computed and wait == wait_due(computed, confirmation)
       invariant after Probe.read returned _ { slept_micros() >= 0 }
 
@@ -510,10 +521,28 @@ spec fn is_low_answer(answer: Probe.read?, setup: Setup) -> Bool {
   answer is some(:volts(reading)) and is_low_reading(reading, setup)
 }
 
-spec fn lows_in_a_row(setup: Setup) -> Int {
-  reads = Probe.read.calls
-  reads.size - 1 - (reads.find_last_where(call => not is_low_answer(call.result, setup)) else -1)
+// A call's corrected voltage, or infinity if it gave no reading.
+spec fn volts_of(call: CallOf<Probe.read>, setup: Setup) -> F64 {
+  if call.result is some(:volts(reading)) { corrected(reading, setup) } else { F64.infinity() }
 }
+
+// How many of these readings are in the current count. A rise starts a new one.
+spec fn count_after(reads: [CallOf<Probe.read>], setup: Setup) -> Int {
+  claim 0 <= result <= reads.size
+
+  latest = reads.last() else return 0
+  if not is_low_answer(latest.result, setup) { return 0 }
+
+  at = reads.size - 1
+  so_far = count_after(reads[..at], setup)
+  is_rise = any i in at - so_far..at {
+    volts_of(latest, setup) > volts_of(reads[i], setup) + setup.safe_volts / 10.0
+  }
+
+  if is_rise { 1 } else { so_far + 1 }
+}
+
+spec fn current_count(setup: Setup) -> Int { count_after(Probe.read.calls, setup) }
 
 spec fn wait_due(computed: Int, confirmation: Confirmation) -> Int {
   if Probe.read called { max(computed, confirmation.gap_ms) } else { computed }
@@ -521,7 +550,7 @@ spec fn wait_due(computed: Int, confirmation: Confirmation) -> Int {
 
 // The quickest way to clear the cable from here is this wait, and then only low readings.
 spec fn can_still_clear(wait: Int, setup: Setup, confirmation: Confirmation) -> Bool {
-  gaps = confirmation.count - (lows_in_a_row(setup) + 1)
+  gaps = confirmation.count - (current_count(setup) + 1)
   slept_micros() + (wait + gaps * confirmation.gap_ms) * 1000 <= confirmation.limit_ms * 1000
 }
 

@@ -522,7 +522,7 @@ fn modeled(
   var taken = List<Volts>(), waits = List<Int>(), shown = List<Message>(), is_cleared = false
   var wait = modeled_wait(last_volts)
   while not is_cleared {
-    still_needed = confirmation.count - lows_in_a_row(taken + [0.0])
+    still_needed = confirmation.count - place_of_last(taken + [0.0])
     if waits.sum() + wait + still_needed * confirmation.gap_ms > confirmation.limit_ms { break }
 
     volts = readings[taken.size] * factor
@@ -531,8 +531,8 @@ fn modeled(
     if volts >= 50.0 {
       shown.push(:still_charged(volts))
       wait = max(confirmation.gap_ms, modeled_wait(volts))
-    } else if lows_in_a_row(taken) < confirmation.count {
-      shown.push(:unconfirmed(volts, lows_in_a_row(taken), confirmation.count))
+    } else if place_of_last(taken) < confirmation.count {
+      shown.push(:unconfirmed(volts, place_of_last(taken), confirmation.count))
       wait = confirmation.gap_ms
     } else {
       shown.push(:safe(volts))
@@ -550,8 +550,14 @@ fn modeled_wait(volts: Volts) -> Int {
   exact.wait_ms(1e-6, 1e6, volts, 50.0).to_int() else panic("it's a few seconds")
 }
 
-fn lows_in_a_row(readings: [Volts]) -> Int {
-  readings.size - 1 - (readings.find_last_where(volts => volts >= 50.0) else -1)
+fn place_of_last(readings: [Volts]) -> Int {
+  var counted = List<F64>()
+  for volts in readings {
+    if counted.min() is some(lowest) and volts > lowest + 5.0 { counted.clear() }
+    if volts < 50.0 { counted.push(volts) } else { counted.clear() }
+  }
+
+  counted.size
 }
 
 fn observed(
@@ -604,6 +610,31 @@ test "the confirmed wait agrees with a plain model" (
   for factor in [1.0, calibration.factor] {
     expect observed(last.volts, confirmation, readings, factor)
       == modeled(last.volts, confirmation, readings, factor)
+  }
+}
+
+// Steps of 1.25 V wander in and out of a rise, and often land on its very edge.
+test "so it does on a cable that drifts, and the readings that clear it don't rise" (
+  steps: [u8; 12],
+  count: SmallCount,
+  limit: u16,
+  calibration: Calibration,
+) {
+  var readings = List<Volts>(), drifted = 30.0
+  for step in steps {
+    drifted = (drifted + F64(Int(step) % 9 - 3) * 1.25).abs()
+    readings.push(drifted)
+  }
+
+  readings.grow_by(count, 0.0)
+  confirmation = Confirmation { count, gap_ms: 500, limit_ms: Int(limit) }
+  for factor in [1.0, calibration.factor] {
+    outcome = observed(500.0, confirmation, readings, factor)
+    expect outcome == modeled(500.0, confirmation, readings, factor)
+    if not outcome.is_cleared { continue }
+
+    clearing = readings[..outcome.waits.size].last_items(count).map(reading => reading * factor)
+    for at, volts in clearing { expect clearing[..at].all(earlier => volts <= earlier + 5.0) }
   }
 }
 
