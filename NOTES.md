@@ -19,6 +19,7 @@
 13. A reading's corrected voltage is the reading times the calibration factor, as an ordinary floating-point product. Both waits use it in place of the reading: to compare, to work out the next wait, in every message and in what's returned. No other voltage is corrected.
 14. A calibration factor of 1 changes no answer.
 15. When an uninterrupted wait returns a fault, its last message is "not cleared", with the fault's text. It's shown just once, and never for a cable that's cleared.
+16. None of the readings that confirm a cable is more than a tenth of the safe voltage above an earlier one of them. That's in corrected volts, and by the ordinary floating-point sum: the earlier one + the safe voltage / 10.
 
 ## Other rules
 - Capacitance, resistance, the threshold and the probe's range have to be finite and above zero. A zero is refused, since it's likely to be a setting that nobody filled in.
@@ -34,4 +35,4 @@
 - The time that the display takes is added to the wait, and never taken from it. So is any time that the executor is late by. The countdown then runs slow, and skips nothing.
 - The confirmed wait's first wait is the computed one, even if that's less than the gap.
 - A low reading that doesn't complete the count is shown with its place and the count. The one that completes it is shown only as safe.
-- Before each wait, including the first, the confirmed wait adds up the time slept, that wait, and one gap for each low reading that would still be needed if the next were low. It gives up at once if that's over the limit, or too large to count. Exactly the limit fits, and a high reading is shown before giving up.
+- Before each wait, including the first, the confirmed wait adds up the time slept, that wait, and one gap for each low reading that would still be needed if the next were low and not a rise. It gives up at once if that's over the limit, or too large to count. Exactly the limit fits, and a high reading is shown before giving up.

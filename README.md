@@ -3,7 +3,7 @@
 A library for a cable test station's Rust program. It works out how long a cable's charge needs to decay, sleeps for that long while the operator sees a countdown, and reads the station's probe. It corrects each reading by the probe's calibration factor. A reading is *low* if its corrected voltage is below the safe voltage, unless it's at the top of the probe's range. A high one extends the wait. A wait that ends with a fault shows "not cleared".
 
 ## Which call to use
-**Use `wait_until_confirmed` wherever an operator will unplug the cable.** It needs several low readings in a row, some time apart, and it gives up on a cable that won't discharge, so that someone can be told to ground it.
+**Use `wait_until_confirmed` wherever an operator will unplug the cable.** It needs several low readings in a row, some time apart and with no clear rise, and it gives up on a cable that won't discharge, so that someone can be told to ground it.
 
 `wait_until_safe` is for stations that already rely on it. One low reading clears the cable, even a noisy dip, and it has no limit, so it waits forever on an open bleed resistor.
 
@@ -94,6 +94,8 @@ async fn after_test(station: &mut impl Station, probe: &impl Probe) -> Result<()
 ```
 
 - `count` is how many low readings in a row clear the cable, and `gap_ms` is the fewest milliseconds between readings. Each has to be 1 or more. A high reading starts the count over, and is followed by the gap or its own computed wait, whichever is longer.
+- **A rise starts the count over too,** since the charge may be coming back. A low reading is a *rise* if its corrected voltage is above the lowest one in the current count plus `safe_volts / 10`. Exactly that sum isn't one. A rise is the new count's first reading, so it's shown as "1 of 3", the gap follows, and giving up goes by the new count. `wait_until_safe` has no such rule.
+- **A slower rise is still cleared.** With a safe voltage of 50 V, readings of 44, 46.5 and 49 V clear a cable that may go on rising. More readings or a longer gap give a rise more time to show.
 - `limit_ms`, 0 or more, is the most that the call may sleep in all. Time spent in your display or probe doesn't count. As soon as no readings could clear the cable within it, the call ends with `Fault::OutOfTime`. That may be before any countdown or reading.
 - Success and `OutOfTime` both give you a `Record`: the latest voltage, the number of readings taken and the milliseconds slept.
 - `wait_until_safe(&setup, 5000.0, panel, probe)` takes no `Confirmation`, and returns just the corrected voltage.
@@ -157,10 +159,11 @@ The proofs cover all inputs, and all that the probe can answer. Their limits are
 - After any other valid reading, the next wait is at least 1 ms.
 
 **Proved of `wait_until_confirmed`:**
-- The cable is cleared as soon as `count` readings in a row are low, and no sooner. Until then, each low reading is shown with its true place in the count.
+- The cable is cleared as soon as the count is complete, and no sooner. A high reading empties the count, and a rise is the first of a new one. Until then, each low reading is shown with its true place in the count.
+- The latest `count` readings of a cable that's cleared were all low, and none is more than a tenth of the safe voltage above an earlier one of them.
 - Between two readings it sleeps for the gap or the computed wait, whichever is longer.
 - It never sleeps more than the limit in all, and takes at most limit / gap + 1 readings.
-- It gives up just when the count couldn't be completed within the limit, even if every reading from then on were low. It shows the latest reading first, and doesn't start the next wait.
+- It gives up just when the count couldn't be completed within the limit, even if every reading from then on were low, with no rise. It shows the latest reading first, and doesn't start the next wait.
 - The record holds the number of readings, the time slept and the latest corrected voltage. If nothing was read, it holds the last measured voltage.
 
 **Proved of the calibration factor:**
@@ -181,13 +184,13 @@ It's also proved that none of the three calls panics by itself, unless it runs o
 - **Neither wait is proved to end.** So what's said above about clearing a cable or giving a `Fault` is proved of calls that do end. `wait_until_safe` may go on forever. That `wait_until_confirmed` ends, if the probe and the display answer, is only tested.
 - **They stop at your `Panel` and `Probe`.** They don't say that a reading is the cable's true voltage, what the display draws, or what happens when your code gives an error. Nor do they cover which `Fault` your driver's `TimedOut`, `Canceled` or `Malformed` becomes.
 - **The decay time rests on one textbook fact that isn't proved here.** The proofs use (1 + x/n)ⁿ in place of eˣ, where x is the wait divided by RC and n is 2¹²⁸. The fact is that eˣ is larger, but only just, so the difference can only lengthen a wait. By a calculation on paper, a wait may be 1 ms over if the exact time is less than 2⁻⁵⁰ ms short of a whole millisecond.
-- **"Exact" means for the floating-point numbers that are used:** the ones that you pass, and the corrected voltage, which is a rounded product. The proofs trust Stet's big integers, and `units` in decay.stet, which says what a float's bits mean.
+- **"Exact" means for the floating-point numbers that are used:** the ones that you pass, and the corrected voltage, which is a rounded product. The sum that marks a rise is rounded too. The proofs trust Stet's big integers, and `units` in decay.stet, which says what a float's bits mean.
 
 **Checked on every call:** invalid arguments and bad readings are caught by checks that run as they arrive from Rust. That those checks catch them is tested, and not proved.
 
 **Only tested:**
 - That the wait agrees with R × C × ln(volts / safe_volts) itself. It's compared with a separate model in high precision.
 - That a slow display lengthens the wait and uses none of the limit, and the text of each `Fault`.
-- That no other readings could clear a cable sooner than all low ones, which is why giving up loses nothing. Generated runs are cleared with a limit of exactly the time that they need.
-- That both waits agree with plain models, with many factors.
+- That no other readings could clear a cable sooner than low ones with no rise, which is why giving up loses nothing. Generated runs are cleared with a limit of exactly the time that they need.
+- That both waits agree with plain models, with many factors, and on cables that drift.
 - The Rust side: impossible readings and arguments, probes of many ranges and factors, an error from the `Panel` at each message, a `Panel` that panics, an error from the `Probe`, a driver that gives up on a reading, real sleeps, early polls, dropping the call, several cables at once, and the demo. test/hosts.sh runs those tests.

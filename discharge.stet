@@ -40,7 +40,7 @@ pub data Setup {
 
 // What it takes for `wait_until_confirmed` to clear a cable.
 pub data Confirmation {
-  // How many readings in a row have to be below the safe voltage.
+  // How many readings in a row have to be below the safe voltage, with no rise among them.
   count: Int where it >= 1,
   // The fewest milliseconds between readings.
   gap_ms: Int where it >= 1,
@@ -285,8 +285,9 @@ export fn wait_until_safe(setup: Setup, last_volts: Volts) waits -> Volts fails 
 }
 
 // Waits as `wait_until_safe` does, but only clears the cable after `count` low readings in a row,
-// with at least `gap_ms` between readings. It gives up as soon as that can't be done within
-// `limit_ms` of sleep. After any error, treat the cable as charged.
+// with at least `gap_ms` between readings. One that's more than a tenth of the safe voltage above
+// the lowest in the count is a rise, and is the first of a new count. It gives up as soon as the
+// count can't be completed within `limit_ms` of sleep. After any error, treat the cable as charged.
 export fn wait_until_confirmed(
   setup: Setup,
   last_volts: Volts,
@@ -371,8 +372,8 @@ export fn wait_until_confirmed(
 
   claim before count_down { wait_ms.calls.size == Probe.read.calls.size + 1 }
 
-  // It starts a wait only if low readings from then on would complete the count within the limit,
-  // and it gives up only if they wouldn't, without starting that wait.
+  // It starts a wait only if low readings from then on, with no rise, would complete the count
+  // within the limit. It gives up only if they wouldn't, without starting that wait.
   claim before count_down(ms) {
     current_count(setup) < confirmation.count and can_still_clear(ms, setup, confirmation)
   }
@@ -427,7 +428,7 @@ export fn wait_until_confirmed(
 
   {
     var record = Record { volts: last_volts, readings: 0, slept_ms: 0 }
-    var lows = 0, wait = wait_ms(setup, last_volts)
+    var lows = 0, lowest = 0.0, wait = wait_ms(setup, last_volts)
     loop {
       invariant 0 <= lows < confirmation.count and lows <= record.readings
       invariant record.readings == Probe.read.calls.size
@@ -438,6 +439,7 @@ export fn wait_until_confirmed(
       invariant if record.readings > 0 { wait >= confirmation.gap_ms }
       invariant (record.readings - 1) * confirmation.gap_ms <= record.slept_ms
       invariant lows == current_count(setup)
+      invariant is_lowest_in_count(lowest, Probe.read.calls, setup)
       invariant last wait_ms returned computed and wait == wait_due(computed, confirmation)
       invariant after Probe.read returned _ { slept_micros() >= 0 }
 
@@ -445,7 +447,19 @@ export fn wait_until_confirmed(
 
       count_down(wait)
       (volts, is_low) = setup.correct(read_probe(setup.probe_max_volts))
-      lows = if is_low { lows + 1 } else { 0 }
+      proof lowest_finds_rise(Probe.read.calls, lowest, setup)
+      proof count_is_low_and_level(Probe.read.calls, setup)
+      if not is_low {
+        lows = 0
+      } else if lows == 0 or volts > lowest + setup.safe_volts / 10.0 {
+        // After a rise the charge may be coming back, so the earlier readings no longer count.
+        lows = 1
+        lowest = volts
+      } else {
+        lows += 1
+        lowest = min(lowest, volts)
+      }
+
       if lows == 0 {
         Panel.show_still_charged(volts)
       } else if lows < confirmation.count {
@@ -528,6 +542,8 @@ spec fn volts_of(call: CallOf<Probe.read>, setup: Setup) -> F64 {
 
 // How many of these readings are in the current count. A rise starts a new one.
 spec fn count_after(reads: [CallOf<Probe.read>], setup: Setup) -> Int {
+  opaque
+
   claim 0 <= result <= reads.size
 
   latest = reads.last() else return 0
@@ -544,11 +560,50 @@ spec fn count_after(reads: [CallOf<Probe.read>], setup: Setup) -> Int {
 
 spec fn current_count(setup: Setup) -> Int { count_after(Probe.read.calls, setup) }
 
+spec fn is_lowest_in_count(lowest: F64, reads: [CallOf<Probe.read>], setup: Setup) -> Bool {
+  opaque
+
+  start = reads.size - count_after(reads, setup)
+  start == reads.size
+    or (every i in start..reads.size { lowest <= volts_of(reads[i], setup) }
+      and any i in start..reads.size { lowest == volts_of(reads[i], setup) })
+}
+
+// To find a rise, it's enough to compare a reading with the lowest one in the count.
+proof fn lowest_finds_rise(reads: [CallOf<Probe.read>], lowest: F64, setup: Setup) {
+  require reads.size > 0, is_lowest_in_count(lowest, reads[..reads.size - 1], setup)
+
+  spec so_far = count_after(reads[..reads.size - 1], setup)
+  spec volts = volts_of(reads[reads.size - 1], setup)
+
+  claim if not is_low_answer(reads[reads.size - 1].result, setup) {
+    count_after(reads, setup) == 0 and is_lowest_in_count(lowest, reads, setup)
+  } else if so_far == 0 or volts > lowest + setup.safe_volts / 10.0 {
+    count_after(reads, setup) == 1 and is_lowest_in_count(volts, reads, setup)
+  } else {
+    count_after(reads, setup) == so_far + 1 and is_lowest_in_count(min(lowest, volts), reads, setup)
+  }
+}
+
+// The readings in a count are all low, and none is a rise on an earlier one.
+proof fn count_is_low_and_level(reads: [CallOf<Probe.read>], setup: Setup) {
+  spec start = reads.size - count_after(reads, setup)
+
+  claim every i in start..reads.size { is_low_answer(reads[i].result, setup) }
+  claim every later in start..reads.size {
+    every earlier in start..later {
+      volts_of(reads[later], setup) <= volts_of(reads[earlier], setup) + setup.safe_volts / 10.0
+    }
+  }
+
+  if reads.size > 0 { count_is_low_and_level(reads[..reads.size - 1], setup) }
+}
+
 spec fn wait_due(computed: Int, confirmation: Confirmation) -> Int {
   if Probe.read called { max(computed, confirmation.gap_ms) } else { computed }
 }
 
-// The quickest way to clear the cable from here is this wait, and then only low readings.
+// The quickest way to clear the cable from here is this wait, and then low readings with no rise.
 spec fn can_still_clear(wait: Int, setup: Setup, confirmation: Confirmation) -> Bool {
   gaps = confirmation.count - (current_count(setup) + 1)
   slept_micros() + (wait + gaps * confirmation.gap_ms) * 1000 <= confirmation.limit_ms * 1000
