@@ -357,6 +357,10 @@ fn a_panic_in_the_panel_reaches_the_caller_and_the_next_call_starts_afresh() {
     assert_eq!(panel.countdown, [47, 0]);
 }
 
+fn is_refusal(error: Error<Fault>) -> bool {
+    matches!(error, Error::Call(e) if e.kind == ErrorKind::InvalidArgument)
+}
+
 #[test]
 fn bad_arguments_are_refused_before_anything_runs() {
     let mut cases = vec![(
@@ -405,8 +409,6 @@ fn bad_arguments_are_refused_before_anything_runs() {
     }
     cases.extend(just_outside.map(|bad| (calibrated(bad), 500.0)));
 
-    let is_refusal =
-        |error| matches!(error, Error::Call(e) if e.kind == ErrorKind::InvalidArgument);
     for (setup, volts) in cases {
         let probe = ScriptedProbe::reading(&[1.0]);
         let (outcome, panel) = run(&setup, volts, &probe);
@@ -887,4 +889,22 @@ fn nothing_is_shown_after_an_error_in_the_probes_driver() {
         assert_eq!(cause_of_abort(error), "unplugged");
         assert_eq!(panel.given, [Message::Countdown(24), Message::Countdown(0)]);
     }
+}
+
+#[test]
+fn a_probe_that_cant_read_up_to_the_safe_voltage_is_refused() {
+    let setup = Setup {
+        probe_max_volts: 60.0,
+        ..calibrated(0.75)
+    };
+    let probe = ScriptedProbe::reading(&[60.0, 60.0, 59.99]);
+    let (outcome, panel) = run(&setup, 500.0, &probe);
+    assert!(is_refusal(outcome.unwrap_err()));
+    assert!(probe.reads() == 0 && panel == RecordingPanel::default());
+
+    let (outcome, panel) = confirm(&setup, 500.0, &THREE_LOWS, &probe);
+    assert!(is_refusal(outcome.unwrap_err()));
+    assert!(probe.reads() == 0 && panel == RecordingPanel::default());
+
+    assert!(is_refusal(wait_ms(&setup, 500.0).unwrap_err()));
 }
