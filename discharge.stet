@@ -528,7 +528,7 @@ spec fn is_low_reading(reading: F64, setup: Setup) -> Bool {
 }
 
 spec fn is_high_reading(reading: F64, setup: Setup) -> Bool {
-  corrected(reading, setup) >= setup.safe_volts or reading == setup.probe_max_volts
+  corrected(reading, setup) >= setup.safe_volts
 }
 
 spec fn is_low_answer(answer: Probe.read?, setup: Setup) -> Bool {

@@ -34,6 +34,12 @@ pub proof fn no_setup_has_an_odd_factor(setup: Setup) {
   claim 0.5 <= setup.calibration_factor <= 2.0
 }
 
+// A probe that couldn't would make every cable look safe, however high its voltage.
+pub proof fn every_probe_can_show_a_charged_cable(setup: Setup) {
+  claim setup.safe_volts <= setup.probe_max_volts
+  claim setup.safe_volts <= setup.probe_max_volts * setup.calibration_factor
+}
+
 // Building a Setup that breaks its `where` would panic.
 pub fn build_any_valid_setup(
   farads: Positive,
