@@ -1,7 +1,7 @@
 # Notes
 
 ## Open questions
-- **Should a setup be refused if the top of the probe's range corrects to below the safe voltage?** Take a range of 60 V, a factor of 0.75 and a safe voltage of 50 V. By the ticket, a probe that's stuck at 60 would clear the cable at 45 V, which rule 6 forbids. Here the setup is accepted, and just that reading counts as high: the operator sees "still charged at 45 V". The cable isn't known to be below the threshold, so rule 3's wait of zero doesn't apply. Refusing the setup would also keep the rule, but would stop a station whose other readings are sound.
+- **Should the probe's range need a margin over the safe voltage?** A range of 100 V with a factor of 0.5 reaches exactly 50 V, so it's accepted, as the owner asked. But if that probe is saturated and wavers to 99.99, the reading is low, and can clear a cable at any voltage. README.md says to leave a margin, and nothing enforces one.
 
 ## Rules that must always hold
 1. A cable is only declared safe after a probe reading whose corrected voltage is below the threshold, and the operator is shown that very voltage.
@@ -24,8 +24,7 @@
 ## Other rules
 - Capacitance, resistance, the threshold and the probe's range have to be finite and above zero. A zero is refused, since it's likely to be a setting that nobody filled in.
 - A calibration factor that's below 0.5, above 2 or not a number is refused by all three calls, before anything is shown or read.
-- The safe voltage has to be within the probe's own range, even if the factor is above 1.
-- A reading at the top of the range is never low. If it corrects to below the safe voltage, it's followed by a wait of 1 ms, as one at the threshold is, or in the confirmed wait by the gap.
+- The safe voltage has to be within the probe's own range, even if the factor is above 1. It also can't be above the range times the factor, as an ordinary floating-point product. All three calls refuse either, before anything is shown or read.
 - Every fault's text says to treat the cable as charged, and to ground it.
 - A refused argument, or a call that's dropped or interrupted, shows nothing more, so no "not cleared". Nor does `wait_ms` show its fault.
 - One computed wait that's too long to count gives `WaitTooLong`, with no record, in the confirmed wait too.

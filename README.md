@@ -1,6 +1,6 @@
 # discharge
 
-A library for a cable test station's Rust program. It works out how long a cable's charge needs to decay, sleeps for that long while the operator sees a countdown, and reads the station's probe. It corrects each reading by the probe's calibration factor. A reading is *low* if its corrected voltage is below the safe voltage, unless it's at the top of the probe's range. A high one extends the wait. A wait that ends with a fault shows "not cleared".
+A library for a cable test station's Rust program. It works out how long a cable's charge needs to decay, sleeps for that long while the operator sees a countdown, and reads the station's probe. It corrects each reading by the probe's calibration factor. A reading is *low* if its corrected voltage is below the safe voltage. A high one extends the wait. A wait that ends with a fault shows "not cleared".
 
 ## Which call to use
 **Use `wait_until_confirmed` wherever an operator will unplug the cable.** It needs several low readings in a row, some time apart and with no clear rise, and it gives up on a cable that won't discharge, so that someone can be told to ground it.
@@ -117,7 +117,8 @@ Set `calibration_factor` from the probe's certificate: the true voltage is its r
 - Both waits use the corrected voltage in place of the reading: to compare with `safe_volts`, to work out the next wait, in every message, and in what's returned, including the `Record`.
 - The last measured voltage comes from another meter, so it isn't corrected. Nor is the voltage that you give `wait_ms`.
 - `probe_max_volts` is the most that the probe itself reads, and a bad reading is judged before it's corrected. So a corrected voltage may be above it.
-- **A reading at the top of the range never clears a cable,** since the probe may read that for any higher voltage. With a range of 60 V and a factor of 0.75, a reading of 60 is shown as still charged at 45 V, even if the safe voltage is 50 V. The next wait is 1 ms, or the gap in the confirmed wait.
+- **The probe has to be able to read up to the safe voltage.** All three calls refuse a setup whose range times its factor is below `safe_volts`, such as 60 V and 0.75 for 50 V. Exactly the safe voltage is accepted. The safe voltage also has to be within the probe's own range.
+- So a reading at the top of the range, which may stand for any higher voltage, never clears a cable. But **leave a margin:** with a range of 100 V and a factor of 0.5, a saturated probe that wavers to 99.99 reads low.
 
 ## Updating an older station
 **If it was written before "not cleared",** add `show_not_cleared` to each `Panel`. That's all that it needs to keep building. Have it replace any countdown or verdict that's on the display:
@@ -127,7 +128,7 @@ fn show_not_cleared(&mut self, reason: String) -> Result<(), stet_discharge::ste
     Ok(())
 }
 ```
-Keep the station's own warning after an error, and clear the verdict before each call, as the example above does.
+Keep the station's own warning after an error, and clear the verdict before each call, as the example above does. Two other things have changed for it: a rise starts the confirmed wait's count over, and a setup whose range times its factor is below the safe voltage is refused.
 
 **If it was also written before the calibration factor,** add `calibration_factor: 1.0` to each `Setup`, or the probe's own factor. A factor of 1 changes no answer, but the text of each `Fault` but `OutOfTime` now ends with "; the cable must be treated as charged, and must be grounded".
 
@@ -149,7 +150,7 @@ The proofs cover all inputs, and all that the probe can answer. Their limits are
 - A cable is declared safe only on a low reading, so never on one at the top of the probe's range. The voltage that's shown and returned is that reading's, corrected. Nothing is shown after that.
 - The probe is read only after the whole wait has been slept, and the library asks for no other sleep. The first wait is computed from the last measured voltage, as it was given. Each later one is computed from the latest corrected reading.
 - The countdown shows exactly the time that's still to be slept. It's shown as a wait begins, and at each whole second down to 0.
-- No wait begins until the latest reading has been shown, just once and corrected. A reading that isn't low is shown as still charged.
+- No wait begins until the latest reading has been shown, just once and corrected. It's shown as still charged just when it's at the safe voltage or above.
 - Every reading from zero to the top of the probe's range is accepted, and so is every valid argument.
 - A reading that's rejected ends the call with `BadReading`, and one that corrects to infinity ends it with `WaitTooLong`. Any other `Fault` is also given just when its own cause has happened. A call that ends with a `Fault` hasn't shown the cable as safe.
 - A call that ends with any `Fault` but `Interrupted` shows "not cleared" with that fault's text, once, as its last message. One that clears the cable or is interrupted doesn't show it.
@@ -167,8 +168,8 @@ The proofs cover all inputs, and all that the probe can answer. Their limits are
 - The record holds the number of readings, the time slept and the latest corrected voltage. If nothing was read, it holds the last measured voltage.
 
 **Proved of the calibration factor:**
-- A setup can only hold a factor from 0.5 to 2.
-- With a factor of 1, a reading keeps its value, and it's low just when it's below the safe voltage.
+- A setup can only hold a factor from 0.5 to 2, and a range that reaches the safe voltage, both as it's read and as it's corrected.
+- With a factor of 1, a reading keeps its value.
 - A factor above 1 never makes a reading smaller.
 
 **Proved of the computed wait:**

@@ -32,11 +32,14 @@ pub data Setup {
   // The cable is safe below this voltage, and not at it.
   safe_volts: Positive,
   // The top of the probe's range. A probe may read this for any higher voltage, so a threshold
-  // above it would clear a cable that's still charged.
+  // above it, as it's read or as it's corrected, would clear a cable that's still charged.
   probe_max_volts: Positive,
   // The true voltage is the probe's reading times this. It's 1 for a probe that reads true.
   calibration_factor: CalibrationFactor,
-} where safe_volts <= probe_max_volts, "the safe voltage must be within the probe's range"
+}
+  where safe_volts <= probe_max_volts, "the safe voltage must be within the probe's range",
+    safe_volts <= probe_max_volts * calibration_factor,
+    "the probe's range times its calibration factor must reach the safe voltage"
 
 // What it takes for `wait_until_confirmed` to clear a cable.
 pub data Confirmation {
@@ -76,8 +79,7 @@ pub port Panel {
   // whole number of seconds is left, down to 0.
   show_countdown(ms_left: Int)
 
-  // Shows a reading that wasn't low enough, or was at the top of the probe's range. Another
-  // countdown follows, unless it's too long.
+  // Shows a reading that wasn't low enough. Another countdown follows, unless it's too long.
   show_still_charged(volts: F64)
 
   // Shows a low reading that's only number `place` of the `count` in a row that are needed, as in
@@ -160,9 +162,8 @@ export fn wait_ms(setup: Setup, volts: Volts) -> Int fails Fault {
 }
 
 // Sleeps for as long as `last_volts` needs to decay, and then reads the probe. It repeats that from
-// each corrected reading until one is below the safe voltage, and returns that voltage. A reading
-// at the top of the probe's range never counts as below it. After any error, treat the cable as
-// charged.
+// each corrected reading until one is below the safe voltage, and returns that voltage. After any
+// error, treat the cable as charged.
 export fn wait_until_safe(setup: Setup, last_volts: Volts) waits -> Volts fails Fault {
   // Only a corrected voltage below the threshold clears the cable, and it's the one that is shown.
   claim before Panel.show_safe(shown) {
@@ -245,7 +246,8 @@ export fn wait_until_safe(setup: Setup, last_volts: Volts) waits -> Volts fails 
 
   claim before count_down(ms) {
     last wait_ms(used, from) returned wait
-      and ms == (if Probe.read called { max(wait, 1) } else { wait })
+      and ms == wait
+      and (ms >= 1 or Probe.read never called)
       and identical(used, setup)
       and is_latest_voltage(from, last_volts, setup)
   }
@@ -266,17 +268,14 @@ export fn wait_until_safe(setup: Setup, last_volts: Volts) waits -> Volts fails 
       invariant Panel.show_still_charged.calls.size == Probe.read.calls.size
 
       count_down(wait)
-      (volts, is_low) = setup.correct(read_probe(setup.probe_max_volts))
-      if is_low {
+      volts = setup.correct(read_probe(setup.probe_max_volts))
+      if volts < setup.safe_volts {
         Panel.show_safe(volts)
         return volts
       }
 
       Panel.show_still_charged(volts)
-
-      // The top of the range may correct to a voltage that needs no wait. A probe that was stuck
-      // there would then be read without a pause, and the caller would get no chance to give up.
-      wait = max(1, wait_ms(setup, finite(volts)))
+      wait = wait_ms(setup, finite(volts))
     }
   } catch fault {
     warn_of(fault)
@@ -446,10 +445,10 @@ export fn wait_until_confirmed(
       if not confirmation.has_time(record.slept_ms, wait, lows) { fail Fault.out_of_time(record) }
 
       count_down(wait)
-      (volts, is_low) = setup.correct(read_probe(setup.probe_max_volts))
+      volts = setup.correct(read_probe(setup.probe_max_volts))
       proof lowest_finds_rise(Probe.read.calls, lowest, setup)
       proof count_is_low_and_level(Probe.read.calls, setup)
-      if not is_low {
+      if volts >= setup.safe_volts {
         lows = 0
       } else if lows == 0 or volts > lowest + setup.safe_volts / 10.0 {
         // After a rise the charge may be coming back, so the earlier readings no longer count.
@@ -490,21 +489,20 @@ fn warn_of(fault: Fault) {
   if fault is not :interrupted { Panel.show_not_cleared("{fault}") }
 }
 
-// Returns a valid reading's corrected voltage, and whether it's low. The top of the range never is,
-// even if a factor below 1 takes it under the safe voltage, since it may stand for any higher one.
-fn Setup.correct(self, reading: Volts) -> (F64, Bool) {
-  claim result.0 >= 0.0
+// Returns a valid reading's corrected voltage.
+fn Setup.correct(self, reading: Volts) -> F64 {
+  claim result >= 0.0
 
-  // With a factor of 1, a reading is taken as it is, and only the safe voltage decides.
-  claim if @calibration_factor == 1.0 {
-    result.0 == reading and result.1 == (reading < @safe_volts)
-  }
+  // The top of the range may stand for any higher voltage, so it's never low.
+  claim if reading == @probe_max_volts { result >= @safe_volts }
+
+  // With a factor of 1, a reading is taken as it is.
+  claim if @calibration_factor == 1.0 { result == reading }
 
   // Entering the factor of a probe that reads low never makes a cable look safer.
-  claim if @calibration_factor >= 1.0 { result.0 >= reading }
+  claim if @calibration_factor >= 1.0 { result >= reading }
 
-  volts = reading * @calibration_factor
-  (volts, volts < @safe_volts and reading < @probe_max_volts)
+  reading * @calibration_factor
 }
 
 // A huge reading can correct to infinity, which no wait would bring down.

@@ -761,33 +761,35 @@ test "with any factor, the single-reading wait goes by each reading times that f
   }
 }
 
-// The top of this probe's range corrects to 45 V, which is below the safe voltage.
-const short_range = Setup { ..bench, probe_max_volts: 60.0, calibration_factor: 0.75 }
+// The top of this probe's range corrects to exactly the safe voltage.
+const short_range = Setup { ..bench, probe_max_volts: 100.0, calibration_factor: 0.5 }
 
-test "a probe that's stuck at the top of its range clears nothing, though that corrects to 45 V"
-    with Probe = script(List.filled(100, 60.0)) {
+test "a probe that's stuck at a top that corrects to just the safe voltage clears nothing"
+    with Probe = script(List.filled(100, 100.0)) {
   expect tasks.limit_waits(50ms, () => wait_until_safe(short_range, 0.0)) fails :interrupted
   expect Probe.read.calls.size >= 50
   expect Panel.show_safe never called
 }
 
-test "any other reading on that probe does clear the cable"
-    with Probe = script([60.0, 60.0, 59.99999999999999]) {
-  expect wait_until_safe(short_range, 500.0) == 44.99999999999999
-  expect Probe.waits() == [2303, 1, 1]
-  expect Panel.readings() == [:still_charged(45.0), :still_charged(45.0), :safe(44.99999999999999)]
+test "any other reading on that probe does clear the cable" {
+  (reading, volts) = each((80.0, 40.0), (99.99999999999999, 49.99999999999999))
+  with Probe = script([100.0, reading]) {
+    expect wait_until_safe(short_range, 500.0) == volts
+    expect Probe.waits() == [2303, 1]
+    expect Panel.readings() == [:still_charged(50.0), :safe(volts)]
+  }
 }
 
 test "the top of the range starts the count over, and the confirmed wait gives up if it stays there"
-    with Probe = script([40.0, 40.0] + List.filled(9, 60.0)) {
+    with Probe = script([60.0, 60.0] + List.filled(9, 100.0)) {
   confirmation = Confirmation { ..three_lows, limit_ms: 5000 }
-  expect record_on_giving_up(500.0, confirmation, short_range) == record_of(45.0, 4, 3803)
+  expect record_on_giving_up(500.0, confirmation, short_range) == record_of(50.0, 4, 3803)
   expect Probe.waits() == [2303, 500, 500, 500]
   expect Panel.readings() == [
     :unconfirmed(30.0, 1, 3),
     :unconfirmed(30.0, 2, 3),
-    :still_charged(45.0),
-    :still_charged(45.0),
+    :still_charged(50.0),
+    :still_charged(50.0),
     gave_up,
   ]
 }

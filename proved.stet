@@ -50,7 +50,7 @@ pub fn build_any_valid_setup(
 ) {
   claim never panics
 
-  if safe > top { return }
+  if safe > top or top * factor < safe { return }
   _ = Setup {
     capacitance_farads: farads,
     bleed_ohms: ohms,

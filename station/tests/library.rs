@@ -768,18 +768,18 @@ fn a_reading_that_corrects_to_infinity_is_a_fault_and_not_a_panic() {
 }
 
 #[test]
-fn a_probe_thats_stuck_at_a_top_that_corrects_to_a_safe_voltage_clears_nothing() {
+fn a_probe_thats_stuck_at_a_top_that_corrects_to_just_the_safe_voltage_clears_nothing() {
     let setup = Setup {
-        probe_max_volts: 60.0,
-        ..calibrated(0.75)
+        probe_max_volts: 100.0,
+        ..calibrated(0.5)
     };
-    let (outcome, panel) = confirm(&setup, 0.0, &QUICK, &ScriptedProbe::reading(&[60.0; 99]));
+    let (outcome, panel) = confirm(&setup, 0.0, &QUICK, &ScriptedProbe::reading(&[100.0; 99]));
     let fault = outcome.unwrap_err().failed();
-    assert_eq!(fault, Some(Fault::OutOfTime(record(45.0, 19, 90))));
+    assert_eq!(fault, Some(Fault::OutOfTime(record(50.0, 19, 90))));
     assert!(panel.unconfirmed.is_empty() && panel.safe.is_empty());
 
     // The single-reading wait sleeps between those readings, so the station can drop it.
-    let probe = ScriptedProbe::reading(&[60.0; 999]);
+    let probe = ScriptedProbe::reading(&[100.0; 999]);
     let mut panel = RecordingPanel::default();
     block_on(async {
         let mut call = pin!(wait_until_safe(&setup, 0.0, &mut panel, &probe));
@@ -795,7 +795,7 @@ fn a_probe_thats_stuck_at_a_top_that_corrects_to_a_safe_voltage_clears_nothing()
     });
     assert!(probe.reads() < 999);
     assert_eq!(panel.countdown[..5], [0, 1, 0, 1, 0]);
-    assert_eq!(panel.still_charged, vec![45.0; probe.reads()]);
+    assert_eq!(panel.still_charged, vec![50.0; probe.reads()]);
     assert!(panel.safe.is_empty());
 }
 
@@ -907,4 +907,31 @@ fn a_probe_that_cant_read_up_to_the_safe_voltage_is_refused() {
     assert!(probe.reads() == 0 && panel == RecordingPanel::default());
 
     assert!(is_refusal(wait_ms(&setup, 500.0).unwrap_err()));
+}
+
+#[test]
+fn the_range_has_to_reach_the_safe_voltage_both_as_its_read_and_as_its_corrected() {
+    for (probe_max_volts, factor, is_accepted) in [
+        (100.0, 0.5, true),
+        (99.99999999999999, 0.5, false),
+        (50.0, 1.0, true),
+        (50.0, 0.9999999999999999, false),
+        (50.0, 2.0, true),
+        (49.99999999999999, 2.0, false),
+        // The exact product is just under 50, and rounds to it.
+        (98.0392156862745, 0.51, true),
+        // This one overflows.
+        (f64::MAX, 2.0, true),
+    ] {
+        let setup = Setup {
+            probe_max_volts,
+            ..calibrated(factor)
+        };
+        let wanted = if is_accepted { Ok(24) } else { Err(true) };
+        assert_eq!(
+            wait_ms(&setup, 500.0).map_err(is_refusal),
+            wanted,
+            "{setup:?}"
+        );
+    }
 }
