@@ -9,6 +9,8 @@ A library for a cable test station's Rust program. It works out how long a cable
 
 **A detached probe still fools both.** If it has come off the cable and reads 0 V, the cable is cleared. Confirming also only makes noise less likely to clear a cable, since as many dips in a row as the count will still do it.
 
+**The probe has to filter mains hum,** at 50 Hz and 60 Hz. Hum isn't random: readings that are a whole number of cycles apart all catch the same dip. A cable that's stuck at 55 V, with 10 V of hum on its readings, can then read 45 V every time. That looks just like a safe cable, so the library can't tell them apart.
+
 ## Try it
 Build the crate, and run the small station in station/, which discharges a simulated cable from 5000 V:
 
@@ -76,7 +78,7 @@ async fn after_test(station: &mut impl Station, probe: &impl Probe) -> Result<()
     };
     let confirmation = Confirmation {
         count: 3,
-        gap_ms: 500,
+        gap_ms: 507, // Not a whole number of mains cycles. The probe still has to filter hum.
         limit_ms: 30_000,
     };
     match wait_until_confirmed(&setup, 5000.0, &confirmation, station, probe).await {
@@ -94,6 +96,7 @@ async fn after_test(station: &mut impl Station, probe: &impl Probe) -> Result<()
 ```
 
 - `count` is how many low readings in a row clear the cable, and `gap_ms` is the fewest milliseconds between readings. Each has to be 1 or more. A high reading starts the count over, and is followed by the gap or its own computed wait, whichever is longer.
+- The example's gap is 507 because 500 is a whole number of cycles at both 50 Hz and 60 Hz. **The probe's own delay can undo that,** since it's added to the gap, as is the display's. Another 13 ms makes 26 whole cycles at 50 Hz, and 10 ms makes almost exactly 31 at 60 Hz. So no gap takes the place of a filter.
 - **A rise starts the count over too,** since the charge may be coming back. A low reading is a *rise* if its corrected voltage is above the lowest one in the current count plus `safe_volts / 10`. Exactly that sum isn't one. A rise is the new count's first reading, so it's shown as "1 of 3", the gap follows, and giving up goes by the new count. `wait_until_safe` has no such rule.
 - **A slower rise is still cleared.** With a safe voltage of 50 V, readings of 44, 46.5 and 49 V clear a cable that may go on rising. More readings or a longer gap give a rise more time to show.
 - `limit_ms`, 0 or more, is the most that the call may sleep in all. Time spent in your display or probe doesn't count. As soon as no readings could clear the cable within it, the call ends with `Fault::OutOfTime`. That may be before any countdown or reading.
@@ -194,4 +197,5 @@ It's also proved that none of the three calls panics by itself, unless it runs o
 - That a slow display lengthens the wait and uses none of the limit, and the text of each `Fault`.
 - That no other readings could clear a cable sooner than low ones with no rise, which is why giving up loses nothing. Generated runs are cleared with a limit of exactly the time that they need.
 - That both waits agree with plain models, with many factors, and on cables that drift.
+- That a simulated cable at 55 V, with 10 V of hum, gets past a gap of 500 and not one of 507, unless the probe's delay undoes that.
 - The Rust side: impossible readings and arguments, probes of many ranges and factors, an error from the `Panel` at each message, a `Panel` that panics, an error from the `Probe`, a driver that gives up on a reading, real sleeps, early polls, dropping the call, several cables at once, and the demo. test/hosts.sh runs those tests.

@@ -66,7 +66,7 @@ pub port Probe {
   // Takes a new reading, on a range that goes up to `max_volts`. Return what the probe says, even
   // if that's impossible, since the library checks and corrects it. Return `failed` if there's no
   // reading. `timed_out` and `canceled` count as that too, and `malformed` counts as an impossible
-  // reading.
+  // reading. The probe has to filter mains hum, whose dips look just like a safe cable.
   read(max_volts: F64) readonly within forever -> volts(F64) | failed(Text)
     guarded claim if result is :volts(volts) { volts.is_finite() and 0.0 <= volts <= max_volts }
 }

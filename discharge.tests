@@ -1,3 +1,4 @@
+import math { tau }
 import sim
 import tasks
 import ./exact
@@ -888,4 +889,43 @@ test "a rise is in corrected volts, and giving up goes by the new count"
 
 test "the single-reading wait has no rule about a rise" with Probe = script([48.75]) {
   expect wait_until_safe(bench, 10.0) == 48.75
+}
+
+// A cable that's stuck at 55 V, on a probe that lets 10 V of mains hum through.
+type HummingProbe { hertz: F64, phase: F64, delay_ms: Size, start: MonotonicTime }
+
+HummingProbe is Probe {
+  fn read(self, _max_volts: F64) -> Probe.read {
+    Sim.delay(@delay_ms)
+    cycles = @phase + @hertz * (Clock.monotonic() - @start).float_seconds()
+    :volts(55.0 + 10.0 * (tau * cycles).sin())
+  }
+}
+
+// In how many of 12 tries, spread over a cycle of the hum, README.md's example clears that cable.
+fn times_cleared_by_hum(hertz: F64, gap_ms: Int, delay_ms: Size) -> Int {
+  sim.set_max_delay(0ms)
+  setup = Setup { ..bench, capacitance_farads: 2e-6 }
+  confirmation = Confirmation { count: 3, gap_ms, limit_ms: 30_000 }
+  var cleared = 0
+  for step in 0..12 {
+    with Probe = HummingProbe {
+      hertz,
+      phase: F64(step) / 12.0,
+      delay_ms,
+      start: Clock.monotonic(),
+    } {
+      _ = wait_until_confirmed(setup, 55.0, confirmation) catch :out_of_time(_) { continue }
+      cleared += 1
+    }
+  }
+
+  cleared
+}
+
+test "hum gets past a gap of 500 and not one of 507, unless the probe's delay undoes that" {
+  (hertz, delay_ms) = each((50.0, 13), (60.0, 10))
+  expect times_cleared_by_hum(hertz, 500, 0) > 0
+  expect times_cleared_by_hum(hertz, 507, 0) == 0
+  expect times_cleared_by_hum(hertz, 507, delay_ms) > 0
 }
