@@ -163,7 +163,7 @@ The proofs cover all inputs, and all that the probe can answer. Their limits are
 - After any other valid reading, the next wait is at least 1 ms.
 
 **Proved of `wait_until_confirmed`:**
-- The cable is cleared as soon as the count is complete, and no sooner. A high reading empties the count, and a rise is the first of a new one. Until then, each low reading is shown with its true place in the count.
+- The cable is cleared as soon as the count is complete, and no sooner. Until then, each low reading is shown with its true place in the count. A high reading empties the count, and a rise is the first of a new one.
 - The latest `count` readings of a cable that's cleared were all low, and none is more than a tenth of the safe voltage above an earlier one of them.
 - Between two readings it sleeps for the gap or the computed wait, whichever is longer.
 - It never sleeps more than the limit in all, and takes at most limit / gap + 1 readings.
@@ -198,4 +198,5 @@ It's also proved that none of the three calls panics by itself, unless it runs o
 - That no other readings could clear a cable sooner than low ones with no rise, which is why giving up loses nothing. Generated runs are cleared with a limit of exactly the time that they need.
 - That both waits agree with plain models, with many factors, and on cables that drift.
 - That a simulated cable at 55 V, with 10 V of hum, gets past a gap of 500 and not one of 507, unless the probe's delay undoes that.
+- That no "not cleared" follows a refused argument, an error from your `Panel` or `Probe`, or a dropped call.
 - The Rust side: impossible readings and arguments, probes of many ranges and factors, an error from the `Panel` at each message, a `Panel` that panics, an error from the `Probe`, a driver that gives up on a reading, real sleeps, early polls, dropping the call, several cables at once, and the demo. test/hosts.sh runs those tests.
