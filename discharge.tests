@@ -226,28 +226,26 @@ test "a reading of 20 kV on a 40 kV probe extends the wait"
   expect Probe.read_at_ms == [0, 11_983, 11_983 + 13_370]
 }
 
+// Tries each answer that isn't a valid reading, and returns it with the fault that it causes.
+fn each_failed_answer() -> (Probe.read, Fault) {
+  each(
+    (Probe.read.malformed, Fault.bad_reading),
+    (Probe.read.failed("no contact"), Fault.probe_failed("no contact")),
+    (Probe.read.timed_out, Fault.probe_failed("it gave up on the reading")),
+    (Probe.read.canceled, Fault.interrupted),
+  )
+}
+
 // An interrupted call shows nothing more.
 fn warning_of(fault: Fault) -> List<Message> {
   if fault is :interrupted { [] } else { [not_cleared(fault)] }
 }
 
 test "a fault ends the call, though the next reading would be low" with Probe = script([1.0]) {
-  (answer, fault) = each(
-    (Probe.read.malformed, Fault.bad_reading),
-    (Probe.read.failed("no contact"), Fault.probe_failed("no contact")),
-    (Probe.read.timed_out, Fault.probe_failed("it gave up on the reading")),
-    (Probe.read.canceled, Fault.interrupted),
-  )
+  (answer, fault) = each_failed_answer()
   Probe.read.answer_next(:volts(100.0))
   Probe.read.answer_next(answer)
-  found: Fault? = {
-    _ = wait_until_safe(station, 5000.0)
-    none
-  } catch e {
-    e
-  }
-
-  expect found == fault
+  expect wait_until_safe(station, 5000.0) fails found and found == fault
   expect Probe.read.calls.size == 2
   expect Panel.readings() == [Message.still_charged(100.0)] + warning_of(fault)
 }
@@ -307,12 +305,14 @@ SimulatedCable is Probe {
   }
 }
 
-fn expect_no_charged_cable_cleared(setup: Setup, time_constant: Duration) {
+// Runs a wait on a simulated cable while its steps fail, and returns whether it cleared the cable.
+// It may only do so if the cable really is safe.
+fn simulate_wait(setup: Setup, time_constant: Duration, confirmation: Confirmation?) -> Bool {
   cable = SimulatedCable { time_constant, start: Clock.monotonic() }
   with Probe = cable {
     is_cleared = simulate(
       () => {
-        _ = wait_until_safe(setup, 5000.0)
+        run_wait(setup, 5000.0, confirmation)
         true
       } catch _ {
         false
@@ -320,17 +320,18 @@ fn expect_no_charged_cable_cleared(setup: Setup, time_constant: Duration) {
     )
     expect Panel.show_safe.calls.size == if is_cleared { 1 } else { 0 }
     if is_cleared { expect cable.volts() < 50.0 }
+    is_cleared
   }
 }
 
 test "whatever fails, and however wrong the setup's RC is, a charged cable isn't cleared" {
-  expect_no_charged_cable_cleared(station, each(1s, 2s, 7s))
+  _ = simulate_wait(station, each(1s, 2s, 7s), confirmation: none)
 }
 
 // The test above has too many steps for each of its faults to be tried. This one has a countdown
 // of two sleeps, a high reading and a low one.
 test "whichever step fails, a charged cable isn't cleared" {
-  expect_no_charged_cable_cleared(Setup { ..station, capacitance_farads: 2.5e-7 }, 251ms)
+  _ = simulate_wait(Setup { ..station, capacitance_farads: 2.5e-7 }, 251ms, confirmation: none)
 }
 
 // The confirmed wait's tests use this cable. RC is 1 s, so 500 V needs 2303 ms, and 100 V 694 ms.
@@ -400,23 +401,11 @@ test "a low last voltage needs no first wait, and doesn't count as a reading"
 }
 
 test "a fault partway through the count ends the call" with Probe = script([1.0]) {
-  (answer, fault) = each(
-    (Probe.read.malformed, Fault.bad_reading),
-    (Probe.read.failed("no contact"), Fault.probe_failed("no contact")),
-    (Probe.read.timed_out, Fault.probe_failed("it gave up on the reading")),
-    (Probe.read.canceled, Fault.interrupted),
-  )
+  (answer, fault) = each_failed_answer()
   Probe.read.answer_next(:volts(40.0))
   Probe.read.answer_next(:volts(30.0))
   Probe.read.answer_next(answer)
-  found: Fault? = {
-    _ = wait_until_confirmed(bench, 500.0, three_lows)
-    none
-  } catch e {
-    e
-  }
-
-  expect found == fault
+  expect wait_until_confirmed(bench, 500.0, three_lows) fails found and found == fault
   expect Probe.read.calls.size == 3
   expect Panel.readings()
     == [Message.unconfirmed(40.0, 1, 3), :unconfirmed(30.0, 2, 3)] + warning_of(fault)
@@ -669,22 +658,9 @@ test "whichever step fails, the confirmed wait clears no charged cable, and keep
   confirmation = Confirmation { count: 2, gap_ms: 100, limit_ms: 2000 }
 
   // The first cable gives a high reading and two low ones, and the second is too slow.
-  cable = SimulatedCable { time_constant: each(201ms, 5s), start: Clock.monotonic() }
-  with Probe = cable {
-    is_cleared = simulate(
-      () => {
-        _ = wait_until_confirmed(setup, 5000.0, confirmation)
-        true
-      } catch _ {
-        false
-      }
-    )
-    expect Timer.sleep.calls.sum(call => call.args.time.ms()) <= 2000
-    expect Panel.show_safe.calls.size == if is_cleared { 1 } else { 0 }
-    if is_cleared {
-      expect cable.volts() < 50.0 and Panel.show_unconfirmed called
-    }
-  }
+  is_cleared = simulate_wait(setup, each(201ms, 5s), confirmation)
+  expect Timer.sleep.calls.sum(call => call.args.time.ms()) <= 2000
+  if is_cleared { expect Panel.show_unconfirmed called }
 }
 
 fn calibrated(factor: CalibrationFactor) -> Setup { Setup { ..bench, calibration_factor: factor } }
@@ -819,23 +795,27 @@ test "giving up at once doesn't leave the previous cable's verdict on the displa
   expect Probe.read.calls.size == 3
 }
 
-fn either_wait(setup: Setup, last_volts: Volts) {
-  if each(false, true) {
-    _ = wait_until_confirmed(setup, last_volts, three_lows)
-  } else {
-    _ = wait_until_safe(setup, last_volts)
+// Runs the confirmed wait, or the single-reading wait if there's no confirmation.
+fn run_wait(setup: Setup, last_volts: Volts, confirmation: Confirmation?) {
+  match confirmation {
+    some(given) => _ = wait_until_confirmed(setup, last_volts, given)
+    none => _ = wait_until_safe(setup, last_volts)
   }
 }
 
-test "a bad reading or none doesn't leave a countdown of 0 on the display" with Probe = script([]) {
-  (answer, fault) = each(
-    (Probe.read.malformed, Fault.bad_reading),
-    (Probe.read.failed("no contact"), Fault.probe_failed("no contact")),
-  )
+// Tries both waits, each in a run of its own.
+fn either_wait(setup: Setup, last_volts: Volts) {
+  run_wait(setup, last_volts, each(none, some(three_lows)))
+}
+
+test "a failed reading is followed by its warning, unless the call was interrupted"
+    with Probe = script([]) {
+  (answer, fault) = each_failed_answer()
   Probe.read.answer_next(answer)
   expect either_wait(bench, 500.0) fails found and found == fault
   expect Panel.shown
-    == [:countdown(2303), :countdown(2000), :countdown(1000), :countdown(0), not_cleared(fault)]
+    == [Message.countdown(2303), :countdown(2000), :countdown(1000), :countdown(0)]
+      + warning_of(fault)
 }
 
 test "a first wait that's too long to count shows only the warning" with Probe = script([]) {
