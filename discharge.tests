@@ -281,6 +281,21 @@ test "the operator sees each countdown, each high reading, and the one that clea
   ]
 }
 
+test "a gap of more than a second is counted down too" with Probe = script([40.0, 30.0, 20.0]) {
+  confirmation = Confirmation { ..three_lows, gap_ms: 2500 }
+  expect wait_until_confirmed(bench, 500.0, confirmation) == record_of(20.0, 3, 7303)
+
+  first_wait = [2303, 2000, 1000, 0].map(ms => Message.countdown(ms))
+  gap = [2500, 2000, 1000, 0].map(ms => Message.countdown(ms))
+  expect Panel.shown
+    == first_wait
+      + [Message.unconfirmed(40.0, 1, 3)]
+      + gap
+      + [Message.unconfirmed(30.0, 2, 3)]
+      + gap
+      + [Message.safe(20.0)]
+}
+
 // A display that notes when it showed each countdown.
 type TimedPanel { start: MonotonicTime, ticks: List<Tick> = [] }
 data Tick { at_ms: Int, ms_left: Int }
@@ -357,6 +372,12 @@ test "a low last voltage needs no first wait, and doesn't count as a reading"
   expect Probe.waits() == [0, 500, 500]
 }
 
+test "a last voltage of exactly the safe one has a first wait of 1 ms, and not the gap"
+    with Probe = script([40.0, 30.0, 20.0]) {
+  expect wait_until_confirmed(bench, 50.0, three_lows) == record_of(20.0, 3, 1001)
+  expect Probe.waits() == [1, 500, 500]
+}
+
 test "dips that are fewer than the count don't clear a stuck cable"
     with Probe = script(List.filled_by(30, i => if i % 3 == 0 { 51.0 } else { 49.9 })) {
   expect record_on_giving_up(51.0, three_lows) == record_of(51.0, 19, 9020)
@@ -399,6 +420,42 @@ test "a rise is measured from the lowest reading in the count, and starts a new 
     :unconfirmed(readings[3], 2, 3),
     :safe(readings[4]),
   ]
+}
+
+test "a rise goes by the safe voltage" with Probe = script([20.0, 23.0, 23.5, 22.0, 21.0]) {
+  setup = Setup { ..bench, safe_volts: 30.0 }
+  expect wait_until_confirmed(setup, 500.0, three_lows) == record_of(21.0, 5, 4814)
+  expect Probe.waits() == [2814, 500, 500, 500, 500]
+  expect Panel.readings() == [
+    :unconfirmed(20.0, 1, 3),
+    :unconfirmed(23.0, 2, 3),
+    :unconfirmed(23.5, 1, 3),
+    :unconfirmed(22.0, 2, 3),
+    :safe(21.0),
+  ]
+}
+
+test "a slow rise starts a longer count over, once it adds up to more than a tenth"
+    with Probe = script([44.0, 46.5, 49.0, 49.5, 49.0, 48.0, 47.0]) {
+  confirmation = Confirmation { ..three_lows, count: 4 }
+  expect wait_until_confirmed(bench, 500.0, confirmation) == record_of(47.0, 7, 5303)
+  expect Panel.readings() == [
+    :unconfirmed(44.0, 1, 4),
+    :unconfirmed(46.5, 2, 4),
+    :unconfirmed(49.0, 3, 4),
+    :unconfirmed(49.5, 1, 4),
+    :unconfirmed(49.0, 2, 4),
+    :unconfirmed(48.0, 3, 4),
+    :safe(47.0),
+  ]
+}
+
+test "a rise at the last moment is shown, and the confirmed wait gives up"
+    with Probe = script([40.0, 30.0, 36.0]) {
+  confirmation = Confirmation { ..three_lows, limit_ms: 3303 }
+  expect record_on_giving_up(500.0, confirmation) == record_of(36.0, 3, 3303)
+  expect Panel.readings()
+    == [:unconfirmed(40.0, 1, 3), :unconfirmed(30.0, 2, 3), :unconfirmed(36.0, 1, 3), gave_up]
 }
 
 test "a rise is in corrected volts, and giving up goes by the new count"
@@ -570,6 +627,15 @@ test "a probe that's stuck at the top of its range never clears the cable"
   expect Probe.read.calls.size >= 50
 }
 
+test "the top of a range of just the safe voltage is corrected like any other reading"
+    with Probe = script([50.0, 20.0, 20.0, 20.0]) {
+  setup = Setup { ..bench, probe_max_volts: 50.0, calibration_factor: 2.0 }
+  expect wait_until_confirmed(setup, 500.0, three_lows) == record_of(40.0, 4, 3997)
+  expect Probe.waits() == [2303, 694, 500, 500]
+  expect Panel.readings()
+    == [:still_charged(100.0), :unconfirmed(40.0, 1, 3), :unconfirmed(40.0, 2, 3), :safe(40.0)]
+}
+
 // The top of this probe's range corrects to exactly the safe voltage.
 const short_range = Setup { ..bench, probe_max_volts: 100.0, calibration_factor: 0.5 }
 
@@ -715,6 +781,19 @@ test "a reading that corrects to infinity is shown, and its wait is too long to 
     with Probe = script([each(9e307, F64.max_value()), 1.0]) {
   expect either_wait(widest, 0.0) fails :wait_too_long
   expect Panel.shown == [:countdown(0), :still_charged(F64.infinity()), not_cleared(:wait_too_long)]
+}
+
+test "a reading that corrects to infinity partway through the count is shown, and gives no record"
+    with Probe = script([20.0, 1e308]) {
+  expect wait_until_confirmed(widest, 10.0, three_lows) fails :wait_too_long
+  expect Panel.readings()
+    == [:unconfirmed(40.0, 1, 3), :still_charged(F64.infinity()), not_cleared(:wait_too_long)]
+}
+
+test "a huge but finite voltage partway through the count gives up, and is recorded"
+    with Probe = script([20.0, 8e307]) {
+  expect record_on_giving_up(10.0, three_lows, widest) == record_of(1.6e308, 2, 500)
+  expect Panel.readings() == [:unconfirmed(40.0, 1, 3), :still_charged(1.6e308), gave_up]
 }
 
 test "a reading that corrects to the largest number has an ordinary wait"
@@ -899,6 +978,21 @@ test "whichever step fails, the confirmed wait clears no charged cable, and keep
 }
 
 // ---- What the library can't catch, and README.md warns of ----
+
+test "a detached probe clears a charged cable" with Probe = script([0.0, 0.0, 0.0]) {
+  expect wait_until_confirmed(bench, 5000.0, three_lows) == record_of(0.0, 3, 5606)
+}
+
+test "a safe voltage of 500, typed for 50, clears a cable at 450 V"
+    with Probe = script([450.0, 450.0, 450.0]) {
+  setup = Setup { ..bench, safe_volts: 500.0 }
+  expect wait_until_confirmed(setup, 5000.0, three_lows) == record_of(450.0, 3, 3303)
+}
+
+test "a rise of no more than a tenth within the count clears the cable"
+    with Probe = script([44.0, 46.5, 49.0]) {
+  expect wait_until_confirmed(bench, 500.0, three_lows) == record_of(49.0, 3, 3303)
+}
 
 // A cable that's stuck at 55 V, on a probe that lets 10 V of mains hum through.
 type HummingProbe { hertz: F64, phase: F64, delay_ms: Size, start: MonotonicTime }
