@@ -1,4 +1,7 @@
-// Waits until a cable's stored charge has bled below a safe voltage.
+// Waits until a cable's stored charge has bled below a safe voltage. The terms that its claims use
+// are defined in terms.stet.
+
+part terms, proofs/count
 
 import ./decay
 
@@ -519,138 +522,7 @@ fn Confirmation.has_time(self, slept_ms: Int, wait: Int, lows: Int) -> Bool {
   i128(slept_ms) + wait + gaps * @gap_ms <= @limit_ms
 }
 
-spec fn corrected(reading: F64, setup: Setup) -> F64 { reading * setup.calibration_factor }
-
-spec fn is_low_reading(reading: F64, setup: Setup) -> Bool {
-  0.0 <= reading < setup.probe_max_volts and corrected(reading, setup) < setup.safe_volts
-}
-
-spec fn is_high_reading(reading: F64, setup: Setup) -> Bool {
-  corrected(reading, setup) >= setup.safe_volts
-}
-
-spec fn is_low_answer(answer: Probe.read?, setup: Setup) -> Bool {
-  answer is some(:volts(reading)) and is_low_reading(reading, setup)
-}
-
-// A call's corrected voltage, or infinity if it gave no reading.
-spec fn volts_of(call: CallOf<Probe.read>, setup: Setup) -> F64 {
-  if call.result is some(:volts(reading)) { corrected(reading, setup) } else { F64.infinity() }
-}
-
-// How many of these readings are in the current count. A rise starts a new one.
-spec fn count_after(reads: [CallOf<Probe.read>], setup: Setup) -> Int {
-  opaque
-
-  claim 0 <= result <= reads.size
-
-  latest = reads.last() else return 0
-  if not is_low_answer(latest.result, setup) { return 0 }
-
-  at = reads.size - 1
-  so_far = count_after(reads[..at], setup)
-  is_rise = any i in at - so_far..at {
-    volts_of(latest, setup) > volts_of(reads[i], setup) + setup.safe_volts / 10.0
-  }
-
-  if is_rise { 1 } else { so_far + 1 }
-}
-
-spec fn current_count(setup: Setup) -> Int { count_after(Probe.read.calls, setup) }
-
-spec fn is_lowest_in_count(lowest: F64, reads: [CallOf<Probe.read>], setup: Setup) -> Bool {
-  opaque
-
-  start = reads.size - count_after(reads, setup)
-  start == reads.size
-    or (every i in start..reads.size { lowest <= volts_of(reads[i], setup) }
-      and any i in start..reads.size { lowest == volts_of(reads[i], setup) })
-}
-
-// To find a rise, it's enough to compare a reading with the lowest one in the count.
-proof fn lowest_finds_rise(reads: [CallOf<Probe.read>], lowest: F64, setup: Setup) {
-  require reads.size > 0, is_lowest_in_count(lowest, reads[..reads.size - 1], setup)
-
-  spec so_far = count_after(reads[..reads.size - 1], setup)
-  spec volts = volts_of(reads[reads.size - 1], setup)
-
-  claim if not is_low_answer(reads[reads.size - 1].result, setup) {
-    count_after(reads, setup) == 0 and is_lowest_in_count(lowest, reads, setup)
-  } else if so_far == 0 or volts > lowest + setup.safe_volts / 10.0 {
-    count_after(reads, setup) == 1 and is_lowest_in_count(volts, reads, setup)
-  } else {
-    count_after(reads, setup) == so_far + 1 and is_lowest_in_count(min(lowest, volts), reads, setup)
-  }
-}
-
-// The readings in a count are all low, and none is a rise on an earlier one.
-proof fn count_is_low_and_level(reads: [CallOf<Probe.read>], setup: Setup) {
-  spec start = reads.size - count_after(reads, setup)
-
-  claim every i in start..reads.size { is_low_answer(reads[i].result, setup) }
-  claim every later in start..reads.size {
-    every earlier in start..later {
-      volts_of(reads[later], setup) <= volts_of(reads[earlier], setup) + setup.safe_volts / 10.0
-    }
-  }
-
-  if reads.size > 0 { count_is_low_and_level(reads[..reads.size - 1], setup) }
-}
-
-spec fn wait_due(computed: Int, confirmation: Confirmation) -> Int {
-  if Probe.read called { max(computed, confirmation.gap_ms) } else { computed }
-}
-
-// The quickest way to clear the cable from here is this wait, and then low readings with no rise.
-spec fn can_still_clear(wait: Int, setup: Setup, confirmation: Confirmation) -> Bool {
-  gaps = confirmation.count - (current_count(setup) + 1)
-  slept_micros() + (wait + gaps * confirmation.gap_ms) * 1000 <= confirmation.limit_ms * 1000
-}
-
-spec fn readings_shown() -> Int {
-  Panel.show_still_charged.calls.size
-    + Panel.show_unconfirmed.calls.size
-    + Panel.show_safe.calls.size
-}
-
-spec fn is_silent() -> Bool {
-  readings_shown() == 0
-    and Panel.show_countdown never called
-    and Panel.show_not_cleared never called
-}
-
-// Whether this is the latest reading, the only one with no message, and no countdown came after it.
-spec fn is_unshown_reading(shown: F64, setup: Setup) -> Bool {
-  is_latest_reading(shown, setup)
-    and readings_shown() == Probe.read.calls.size - 1
-    and count_down.calls.size == Probe.read.calls.size
-}
-
-spec fn is_true_record(record: Record, last_volts: F64, setup: Setup) -> Bool {
-  is_latest_voltage(record.volts, last_volts, setup)
-    and record.readings == Probe.read.calls.size
-    and record.slept_ms * 1000 == slept_micros()
-}
-
-spec fn is_latest_voltage(volts: F64, last_volts: F64, setup: Setup) -> Bool {
-  if Probe.read called { is_latest_reading(volts, setup) } else { volts == last_volts }
-}
-
-spec fn is_latest_reading(volts: F64, setup: Setup) -> Bool {
-  last Probe.read returned :volts(reading) and volts == corrected(reading, setup)
-}
-
-spec fn is_any_reading_infinite(setup: Setup) -> Bool {
-  any Probe.read returned :volts(reading) { corrected(reading, setup) == F64.infinity() }
-}
-
 const tick_ms = 1000
-
-spec fn slept_micros() -> Int { Timer.sleep.calls.sum(call => call.args.time.micros()) }
-
-spec fn is_sleep_cut_short() -> Bool {
-  any Timer.sleep returned end { end is not :woke }
-}
 
 fn count_down(ms: Int) {
   require ms >= 0
