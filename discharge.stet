@@ -168,107 +168,43 @@ export fn wait_ms(setup: Setup, volts: Volts) -> Int fails Fault {
 // each corrected reading until one is below the safe voltage, and returns that voltage. After any
 // error, treat the cable as charged.
 export fn wait_until_safe(setup: Setup, last_volts: Volts) waits -> Volts fails Fault {
-  // Only a corrected voltage below the threshold clears the cable, and it's the one that is shown.
+  spec ending = if fails found { some(found) } else { none }
+
+  // Safety: only a low reading that's just been taken clears the cable, and it's the last message.
   claim before Panel.show_safe(shown) {
-    is_latest_reading(shown, setup) and 0.0 <= shown < setup.safe_volts
+    0.0 <= shown < setup.safe_volts and is_unshown_low_reading(shown, setup)
   }
 
-  claim if succeeds {
-    is_latest_reading(result, setup) and Panel.show_safe(result) called
-  }
+  claim if succeeds { Panel.show_safe(result) called } else { Panel.show_safe never called }
+  claim after Panel.show_safe returned _ { is_silent() }
 
-  claim if fails { Panel.show_safe never called }
+  // Safety: each reading follows the whole of the wait that's due.
+  claim before count_down(ms) { is_wait_due(ms, last_volts, setup, gap_ms: 0) }
+  claim before Probe.read(max_volts) { is_countdown_over() and max_volts == setup.probe_max_volts }
 
-  // A fault is the last thing that the operator is shown, unless the call was interrupted. The
-  // warning is shown just once, and never for a cable that's cleared.
-  claim if fails fault and fault is not :interrupted {
-    Panel.show_not_cleared("{fault}") called
-  } else {
-    Panel.show_not_cleared never called
-  }
-
+  // Safety: a fault ends with "not cleared" on the display, unless the call was interrupted.
+  claim is_warned_of(ending)
   claim after Panel.show_not_cleared returned _ { is_silent() }
 
-  // The first low reading does clear it.
-  claim succeeds == any Probe.read returned :volts(reading) { is_low_reading(reading, setup) }
-
-  // A probe that's stuck at the top of its range clears nothing.
-  claim before Panel.show_safe {
-    last Probe.read returned :volts(reading) and 0.0 <= reading < setup.probe_max_volts
-  }
-
-  // No countdown comes between the reading and the verdict, and nothing is shown after the verdict.
-  claim before Panel.show_safe { count_down.calls.size == Probe.read.calls.size }
-  claim after Panel.show_safe returned _ {
-    Panel.show_safe never called
-      and Panel.show_still_charged never called
-      and count_down never called
-  }
-
-  // Each reading that's too high is shown once, corrected, before the next countdown.
-  claim before Panel.show_still_charged(shown) {
-    is_latest_reading(shown, setup)
-      and last Probe.read returned :volts(reading)
-      and is_high_reading(reading, setup)
-      and Panel.show_still_charged.calls.size == Probe.read.calls.size - 1
-  }
-
-  claim before count_down { Panel.show_still_charged.calls.size == Probe.read.calls.size }
-
-  // It goes on to another reading only if all so far were valid and too high.
-  claim before Probe.read(max_volts) {
-    max_volts == setup.probe_max_volts
-      and every Probe.read returned answer {
-        answer is :volts(reading)
-          and 0.0 <= reading <= setup.probe_max_volts
-          and is_high_reading(reading, setup)
-      }
-  }
-
-  // Whatever the probe answers, what goes wrong is a fault and not a panic.
+  // Each reading gets one message, straight away. What goes wrong is the right fault, not a panic.
+  claim before Panel.show_still_charged(shown) { is_unshown_high_reading(shown, setup) }
+  claim before wait_ms(used, from) { is_wait_needed(used, from, last_volts, setup) }
+  claim is_true_cause(ending, setup)
   claim never panics except ["deep recursion"]
 
-  // It only fails for a cause, and the fault names that cause.
+  // The first low reading clears the cable. Until then it never gives up, and always sleeps again.
+  claim succeeds == any Probe.read returned :volts(reading) { is_low_reading(reading, setup) }
+  claim if succeeds { is_latest_reading(result, setup) }
+  claim before Probe.read { is_every_reading_high(setup) }
+  claim before count_down(ms) { ms >= 1 or Probe.read never called }
   claim never fails :out_of_time(_)
-  claim (fails :bad_reading) == (Probe.read returned :malformed)
-  claim (fails :wait_too_long) == (wait_ms failed _ or is_any_reading_infinite(setup))
-  claim (fails :probe_failed(_))
-    == any Probe.read returned answer { answer is not (:volts(_) | :malformed | :canceled) }
-
-  claim every Probe.read returned answer {
-    if answer is :failed(reason) { fails :probe_failed(reason) }
-  }
-
-  // A read only ends with `:canceled` if this call was. A driver's own arrives as `:timed_out`.
-  claim (fails :interrupted) == (is_sleep_cut_short() or Probe.read returned :canceled)
-
-  // Each reading follows a whole countdown of its own, for the latest voltage that was known.
-  claim before Probe.read {
-    count_down.calls.size == Probe.read.calls.size + 1 and last count_down returned _
-  }
-
-  claim before count_down(ms) {
-    last wait_ms(used, from) returned wait
-      and ms == wait
-      and (ms >= 1 or Probe.read never called)
-      and identical(used, setup)
-      and is_latest_voltage(from, last_volts, setup)
-  }
-
-  // No other wait is worked out, so only one that's needed can be too long. Even then, the reading
-  // that needed it has been shown.
-  claim before wait_ms(used, from) {
-    identical(used, setup)
-      and is_latest_voltage(from, last_volts, setup)
-      and count_down.calls.size == Probe.read.calls.size
-      and Panel.show_still_charged.calls.size == Probe.read.calls.size
-  }
 
   {
     var wait = wait_ms(setup, last_volts)
     loop {
       invariant count_down.calls.size == Probe.read.calls.size
-      invariant Panel.show_still_charged.calls.size == Probe.read.calls.size
+      invariant wait_ms.calls.size == Probe.read.calls.size + 1
+      invariant readings_shown() == Probe.read.calls.size
 
       count_down(wait)
       volts = setup.correct(read_probe(setup.probe_max_volts))
@@ -295,138 +231,61 @@ export fn wait_until_confirmed(
   last_volts: Volts,
   confirmation: Confirmation,
 ) waits -> Record fails Fault {
-  // The cable is only cleared if the latest `count` readings were all valid and low. The last of
-  // them is the one that's shown.
-  claim before Panel.show_safe(shown) {
-    reads = Probe.read.calls
-    reads.size >= confirmation.count
-      and is_latest_voltage(shown, last_volts, setup)
-      and every i in reads.size - confirmation.count..reads.size {
-        is_low_answer(reads[i].result, setup)
-      }
-  }
+  spec ending = if fails found { some(found) } else { none }
 
-  // A cable whose charge is coming back isn't cleared: none of those readings is more than a tenth
-  // of the safe voltage above an earlier one of them.
-  claim before Panel.show_safe {
-    reads = Probe.read.calls
-    every later in reads.size - confirmation.count..reads.size {
-      every earlier in reads.size - confirmation.count..later {
-        volts_of(reads[later], setup) <= volts_of(reads[earlier], setup) + setup.safe_volts / 10.0
-      }
-    }
+  // Safety: only a low reading that's just been taken clears the cable, and it's the last message.
+  claim before Panel.show_safe(shown) {
+    0.0 <= shown < setup.safe_volts and is_unshown_low_reading(shown, setup)
   }
 
   claim if succeeds { Panel.show_safe(result.volts) called } else { Panel.show_safe never called }
+  claim after Panel.show_safe returned _ { is_silent() }
 
-  // A fault is the last thing that the operator is shown, unless the call was interrupted. The
-  // warning is shown just once, and never for a cable that's cleared.
-  claim if fails fault and fault is not :interrupted {
-    Panel.show_not_cleared("{fault}") called
-  } else {
-    Panel.show_not_cleared never called
-  }
+  // Safety: the latest `count` readings were all low, didn't rise, and were at least the gap apart.
+  claim before Panel.show_safe { are_latest_low(confirmation.count, setup) }
+  claim before Panel.show_safe { are_latest_level(confirmation.count, setup) }
+  claim before Probe.read { has_slept_since_each_reading(confirmation.gap_ms) }
 
+  // Safety: each reading follows the whole of the wait that's due.
+  claim before count_down(ms) { is_wait_due(ms, last_volts, setup, confirmation.gap_ms) }
+  claim before Probe.read(max_volts) { is_countdown_over() and max_volts == setup.probe_max_volts }
+
+  // Safety: a fault ends with "not cleared" on the display, unless the call was interrupted.
+  claim is_warned_of(ending)
   claim after Panel.show_not_cleared returned _ { is_silent() }
 
-  // Whatever the factor, the operator is never told that a cable is safe at the threshold or above,
-  // or on a reading that may stand for any higher voltage.
-  claim before Panel.show_safe(shown) {
-    0.0 <= shown < setup.safe_volts
-      and last Probe.read returned :volts(reading)
-      and reading < setup.probe_max_volts
+  // Each reading gets one message, straight away. What goes wrong is the right fault, not a panic.
+  claim before Panel.show_still_charged(shown) { is_unshown_high_reading(shown, setup) }
+  claim before wait_ms(used, from) { is_wait_needed(used, from, last_volts, setup) }
+  claim is_true_cause(ending, setup)
+  claim never panics except ["deep recursion"]
+
+  // A complete count clears the cable, and until then each low reading is shown with its place.
+  claim succeeds == (current_count(setup) >= confirmation.count)
+  claim before Panel.show_unconfirmed(shown, place, count) {
+    is_unshown_reading(shown, setup)
+      and place == current_count(setup)
+      and 0 < place < count == confirmation.count
   }
 
-  // At least the gap is slept between any two readings.
-  claim before Probe.read {
-    after Probe.read returned _ { slept_micros() >= confirmation.gap_ms * 1000 }
-  }
-
-  // No sleep takes the total over the limit.
+  // The limit bounds the sleep and the readings, and it gives up just when it can't finish in time.
   claim before Timer.sleep(time) {
     slept_micros() + time.micros() <= confirmation.limit_ms * 1000
   }
 
-  // So there's a limit on the readings too, and the call can't go on forever.
   claim before Probe.read {
     Probe.read.calls.size * confirmation.gap_ms <= confirmation.limit_ms
   }
 
-  // No wait is shortened: each reading follows a whole countdown of its own, of the time that's
-  // due.
-  claim before Probe.read(max_volts) {
-    max_volts == setup.probe_max_volts
-      and count_down.calls.size == Probe.read.calls.size + 1
-      and last count_down returned _
-  }
-
-  claim before count_down(ms) {
-    last wait_ms returned computed and ms == wait_due(computed, confirmation)
-  }
-
-  // One wait is worked out for each voltage, once that has been shown.
-  claim before wait_ms(used, from) {
-    identical(used, setup)
-      and is_latest_voltage(from, last_volts, setup)
-      and wait_ms.calls.size == Probe.read.calls.size
-      and readings_shown() == Probe.read.calls.size
-  }
-
-  claim before count_down { wait_ms.calls.size == Probe.read.calls.size + 1 }
-
-  // It starts a wait only if low readings from then on, with no rise, would complete the count
-  // within the limit. It gives up only if they wouldn't, without starting that wait.
   claim before count_down(ms) {
     current_count(setup) < confirmation.count and can_still_clear(ms, setup, confirmation)
   }
 
-  claim if fails :out_of_time(_) {
-    count_down.calls.size == Probe.read.calls.size
-      and wait_ms.calls.size == Probe.read.calls.size + 1
-      and last wait_ms returned computed
-      and not can_still_clear(wait_due(computed, confirmation), setup, confirmation)
-  }
-
-  claim succeeds == (current_count(setup) >= confirmation.count)
-
-  // Each reading gets one message, straight away, and nothing is shown after the verdict.
-  claim before Panel.show_still_charged(shown) {
-    is_unshown_reading(shown, setup)
-      and last Probe.read returned :volts(reading)
-      and is_high_reading(reading, setup)
-  }
-
-  claim before Panel.show_unconfirmed(shown, place, count) {
-    is_unshown_reading(shown, setup)
-      and place == current_count(setup)
-      and 0 < place < count
-      and count == confirmation.count
-  }
-
-  claim before Panel.show_safe(shown) { is_unshown_reading(shown, setup) }
-  claim after Panel.show_safe returned _ { readings_shown() == 0 and count_down never called }
+  claim if fails :out_of_time(_) { is_next_wait_hopeless(setup, confirmation) }
 
   // The record is true.
   claim if succeeds { is_true_record(result, last_volts, setup) }
   claim if fails :out_of_time(record) { is_true_record(record, last_volts, setup) }
-
-  // It goes on only while every reading is valid. Its other faults have the same causes as
-  // `wait_until_safe`'s.
-  claim before count_down {
-    every Probe.read returned answer { answer is :volts(_) }
-  }
-
-  claim (fails :bad_reading) == (Probe.read returned :malformed)
-  claim (fails :wait_too_long) == (wait_ms failed _ or is_any_reading_infinite(setup))
-  claim (fails :probe_failed(_))
-    == any Probe.read returned answer { answer is not (:volts(_) | :malformed | :canceled) }
-
-  claim every Probe.read returned answer {
-    if answer is :failed(reason) { fails :probe_failed(reason) }
-  }
-
-  claim (fails :interrupted) == (is_sleep_cut_short() or Probe.read returned :canceled)
-  claim never panics except ["deep recursion"]
 
   {
     var record = Record { volts: last_volts, readings: 0, slept_ms: 0 }
@@ -442,7 +301,7 @@ export fn wait_until_confirmed(
       invariant (record.readings - 1) * confirmation.gap_ms <= record.slept_ms
       invariant lows == current_count(setup)
       invariant is_lowest_in_count(lowest, Probe.read.calls, setup)
-      invariant last wait_ms returned computed and wait == wait_due(computed, confirmation)
+      invariant last wait_ms returned computed and wait == wait_due(computed, confirmation.gap_ms)
       invariant after Probe.read returned _ { slept_micros() >= 0 }
 
       if not confirmation.has_time(record.slept_ms, wait, lows) { fail Fault.out_of_time(record) }

@@ -31,6 +31,15 @@ spec fn is_latest_voltage(volts: F64, last_volts: F64, setup: Setup) -> Bool {
   if Probe.read called { is_latest_reading(volts, setup) } else { volts == last_volts }
 }
 
+// Whether every answer so far was a valid reading, at the safe voltage or above.
+spec fn is_every_reading_high(setup: Setup) -> Bool {
+  every Probe.read returned answer {
+    answer is :volts(reading)
+      and 0.0 <= reading <= setup.probe_max_volts
+      and is_high_reading(reading, setup)
+  }
+}
+
 spec fn is_any_reading_infinite(setup: Setup) -> Bool {
   any Probe.read returned :volts(reading) { corrected(reading, setup) == F64.infinity() }
 }
@@ -50,11 +59,51 @@ spec fn is_unshown_reading(shown: F64, setup: Setup) -> Bool {
     and count_down.calls.size == Probe.read.calls.size
 }
 
-// Whether nothing at all is shown.
+spec fn is_unshown_low_reading(shown: F64, setup: Setup) -> Bool {
+  is_unshown_reading(shown, setup)
+    and last Probe.read returned :volts(reading)
+    and is_low_reading(reading, setup)
+}
+
+spec fn is_unshown_high_reading(shown: F64, setup: Setup) -> Bool {
+  is_unshown_reading(shown, setup)
+    and last Probe.read returned :volts(reading)
+    and is_high_reading(reading, setup)
+}
+
+// Whether nothing at all is shown, and no wait begins.
 spec fn is_silent() -> Bool {
   readings_shown() == 0
+    and count_down never called
     and Panel.show_countdown never called
     and Panel.show_not_cleared never called
+}
+
+// ---- Faults ----
+
+// Whether a call that ends with this fault, or with none, has shown "not cleared" as it should.
+spec fn is_warned_of(ending: Fault?) -> Bool {
+  if ending is some(fault) and fault is not :interrupted {
+    Panel.show_not_cleared("{fault}") called
+  } else {
+    Panel.show_not_cleared never called
+  }
+}
+
+// Whether a call ends with each of these faults just when its cause has happened. A read only ends
+// with `:canceled` if the call was, since a driver's own arrives as `:timed_out`.
+spec fn is_true_cause(ending: Fault?, setup: Setup) -> Bool {
+  is_probe_failed = any Probe.read returned answer {
+    answer is not (:volts(_) | :malformed | :canceled)
+  }
+
+  (ending is some(:bad_reading)) == (Probe.read returned :malformed)
+    and (ending is some(:wait_too_long)) == (wait_ms failed _ or is_any_reading_infinite(setup))
+    and (ending is some(:interrupted)) == (is_sleep_cut_short() or Probe.read returned :canceled)
+    and (ending is some(:probe_failed(_))) == is_probe_failed
+    and every Probe.read returned answer {
+      if answer is :failed(reason) { ending is some(:probe_failed(given)) and given == reason }
+    }
 }
 
 // ---- Time ----
@@ -67,8 +116,40 @@ spec fn is_sleep_cut_short() -> Bool {
 }
 
 // The gap only comes between readings, so it doesn't lengthen the first wait.
-spec fn wait_due(computed: Int, confirmation: Confirmation) -> Int {
-  if Probe.read called { max(computed, confirmation.gap_ms) } else { computed }
+spec fn wait_due(computed: Int, gap_ms: Int) -> Int {
+  if Probe.read called { max(computed, gap_ms) } else { computed }
+}
+
+// Whether it's time to work out a wait from these arguments. They have to be the caller's setup and
+// the latest voltage, which has been shown and has no wait yet. So only a wait that's needed can be
+// too long to count.
+spec fn is_wait_needed(used: Setup, from: F64, last_volts: F64, setup: Setup) -> Bool {
+  identical(used, setup)
+    and is_latest_voltage(from, last_volts, setup)
+    and readings_shown() == Probe.read.calls.size
+    and wait_ms.calls.size == Probe.read.calls.size
+    and count_down.calls.size == Probe.read.calls.size
+}
+
+// Whether it's time to count down `ms`. Every reading so far has to be valid and shown, and `ms`
+// has to be the wait that's due for the latest voltage.
+spec fn is_wait_due(ms: Int, last_volts: F64, setup: Setup, gap_ms: Int) -> Bool {
+  every Probe.read returned answer { answer is :volts(_) }
+    and readings_shown() == Probe.read.calls.size
+    and wait_ms.calls.size == Probe.read.calls.size + 1
+    and last wait_ms(used, from) returned computed
+    and identical(used, setup)
+    and is_latest_voltage(from, last_volts, setup)
+    and ms == wait_due(computed, gap_ms)
+}
+
+// Whether the next reading has had a whole countdown of its own.
+spec fn is_countdown_over() -> Bool {
+  count_down.calls.size == Probe.read.calls.size + 1 and last count_down returned _
+}
+
+spec fn has_slept_since_each_reading(gap_ms: Int) -> Bool {
+  after Probe.read returned _ { slept_micros() >= gap_ms * 1000 }
 }
 
 // ---- The confirmed wait ----
@@ -76,6 +157,24 @@ spec fn wait_due(computed: Int, confirmation: Confirmation) -> Int {
 // A call's corrected voltage, or infinity if it gave no reading.
 spec fn volts_of(call: CallOf<Probe.read>, setup: Setup) -> F64 {
   if call.result is some(:volts(reading)) { corrected(reading, setup) } else { F64.infinity() }
+}
+
+// Whether there have been at least `count` readings, and the latest `count` were all valid and low.
+spec fn are_latest_low(count: Int, setup: Setup) -> Bool {
+  reads = Probe.read.calls
+  reads.size >= count
+    and every i in reads.size - count..reads.size { is_low_answer(reads[i].result, setup) }
+}
+
+// Whether none of the latest `count` readings is more than a tenth of the safe voltage above an
+// earlier one of them. This states the harm, so it doesn't rely on `count_after`.
+spec fn are_latest_level(count: Int, setup: Setup) -> Bool {
+  reads = Probe.read.calls
+  every later in reads.size - count..reads.size {
+    every earlier in reads.size - count..later {
+      volts_of(reads[later], setup) <= volts_of(reads[earlier], setup) + setup.safe_volts / 10.0
+    }
+  }
 }
 
 // How many of these readings are in the current count. A rise starts a new one.
@@ -102,6 +201,14 @@ spec fn current_count(setup: Setup) -> Int { count_after(Probe.read.calls, setup
 spec fn can_still_clear(wait: Int, setup: Setup, confirmation: Confirmation) -> Bool {
   gaps = confirmation.count - (current_count(setup) + 1)
   slept_micros() + (wait + gaps * confirmation.gap_ms) * 1000 <= confirmation.limit_ms * 1000
+}
+
+// Whether the wait that's due has been worked out but not begun, and is too long for the limit.
+spec fn is_next_wait_hopeless(setup: Setup, confirmation: Confirmation) -> Bool {
+  count_down.calls.size == Probe.read.calls.size
+    and wait_ms.calls.size == Probe.read.calls.size + 1
+    and last wait_ms returned computed
+    and not can_still_clear(wait_due(computed, confirmation.gap_ms), setup, confirmation)
 }
 
 spec fn is_true_record(record: Record, last_volts: F64, setup: Setup) -> Bool {
