@@ -1,7 +1,7 @@
 // Waits until a cable's stored charge has bled below a safe voltage. The terms that its claims use
 // are defined in terms.stet.
 
-part terms, proofs/count
+part terms, proofs/loops
 
 import ./decay
 
@@ -189,6 +189,7 @@ export fn wait_until_safe(setup: Setup, last_volts: Volts) waits -> Volts fails 
   // Each reading gets one message, straight away. What goes wrong is the right fault, not a panic.
   claim before Panel.show_still_charged(shown) { is_unshown_high_reading(shown, setup) }
   claim before wait_ms(used, from) { is_wait_needed(used, from, last_volts, setup) }
+  claim if fails :wait_too_long { readings_shown() == Probe.read.calls.size }
   claim is_true_cause(ending, setup)
   claim never panics except ["deep recursion"]
 
@@ -202,9 +203,7 @@ export fn wait_until_safe(setup: Setup, last_volts: Volts) waits -> Volts fails 
   {
     var wait = wait_ms(setup, last_volts)
     loop {
-      invariant count_down.calls.size == Probe.read.calls.size
-      invariant wait_ms.calls.size == Probe.read.calls.size + 1
-      invariant readings_shown() == Probe.read.calls.size
+      invariant is_in_step()
 
       count_down(wait)
       volts = setup.correct(read_probe(setup.probe_max_volts))
@@ -214,7 +213,7 @@ export fn wait_until_safe(setup: Setup, last_volts: Volts) waits -> Volts fails 
       }
 
       Panel.show_still_charged(volts)
-      wait = wait_ms(setup, finite(volts))
+      wait = wait_ms(setup, finite_or_fail(volts))
     }
   } catch fault {
     warn_of(fault)
@@ -257,6 +256,7 @@ export fn wait_until_confirmed(
   // Each reading gets one message, straight away. What goes wrong is the right fault, not a panic.
   claim before Panel.show_still_charged(shown) { is_unshown_high_reading(shown, setup) }
   claim before wait_ms(used, from) { is_wait_needed(used, from, last_volts, setup) }
+  claim if fails :wait_too_long { readings_shown() == Probe.read.calls.size }
   claim is_true_cause(ending, setup)
   claim never panics except ["deep recursion"]
 
@@ -289,53 +289,43 @@ export fn wait_until_confirmed(
 
   {
     var record = Record { volts: last_volts, readings: 0, slept_ms: 0 }
-    var lows = 0, lowest = 0.0, wait = wait_ms(setup, last_volts)
+    var streak = Streak.empty, wait = wait_ms(setup, last_volts)
     loop {
-      invariant 0 <= lows < confirmation.count and lows <= record.readings
-      invariant record.readings == Probe.read.calls.size
-      invariant count_down.calls.size == record.readings
-      invariant wait_ms.calls.size == record.readings + 1
-      invariant readings_shown() == record.readings
+      invariant is_in_step() and record.readings == Probe.read.calls.size
+      invariant is_streak_of(streak, Probe.read.calls, setup)
+      invariant 0 <= streak.size() < confirmation.count
       invariant record.slept_ms * 1000 == slept_micros()
-      invariant if record.readings > 0 { wait >= confirmation.gap_ms }
       invariant (record.readings - 1) * confirmation.gap_ms <= record.slept_ms
-      invariant lows == current_count(setup)
-      invariant is_lowest_in_count(lowest, Probe.read.calls, setup)
+      invariant if record.readings > 0 { wait >= confirmation.gap_ms }
       invariant last wait_ms returned computed and wait == wait_due(computed, confirmation.gap_ms)
-      invariant after Probe.read returned _ { slept_micros() >= 0 }
+      invariant has_slept_since_each_reading(0)
 
-      if not confirmation.has_time(record.slept_ms, wait, lows) { fail Fault.out_of_time(record) }
+      if not confirmation.has_time(record.slept_ms, wait, streak.size()) {
+        fail Fault.out_of_time(record)
+      }
 
       count_down(wait)
       volts = setup.correct(read_probe(setup.probe_max_volts))
-      proof lowest_finds_rise(Probe.read.calls, lowest, setup)
+
+      // The first step isn't needed, but without it the proof takes about a minute longer.
+      prove has_slept_since_each_reading(0)
+      proof lowest_finds_rise(Probe.read.calls, streak, setup)
       proof count_is_low_and_level(Probe.read.calls, setup)
-      if volts >= setup.safe_volts {
-        lows = 0
-      } else if lows == 0 or volts > lowest + setup.safe_volts / 10.0 {
-        // After a rise the charge may be coming back, so the earlier readings no longer count.
-        lows = 1
-        lowest = volts
-      } else {
-        lows += 1
-        lowest = min(lowest, volts)
-      }
 
-      if lows == 0 {
+      if volts < setup.safe_volts {
+        streak = streak.after_low(volts, setup)
+        if streak.size() == confirmation.count {
+          Panel.show_safe(volts)
+          return record.after_reading(volts, wait)
+        }
+
+        Panel.show_unconfirmed(volts, streak.size(), confirmation.count)
+      } else {
+        streak = :empty
         Panel.show_still_charged(volts)
-      } else if lows < confirmation.count {
-        Panel.show_unconfirmed(volts, lows, confirmation.count)
-      } else {
-        Panel.show_safe(volts)
       }
 
-      record = Record {
-        volts: finite(volts),
-        readings: record.readings + 1,
-        slept_ms: record.slept_ms + wait,
-      }
-
-      if lows == confirmation.count { return record }
+      record = record.after_reading(finite_or_fail(volts), wait)
 
       // A low reading's computed wait is zero, which leaves the gap.
       wait = max(confirmation.gap_ms, wait_ms(setup, record.volts))
@@ -367,10 +357,37 @@ fn Setup.correct(self, reading: Volts) -> F64 {
   reading * @calibration_factor
 }
 
-// A huge reading can correct to infinity, which no wait would bring down.
-fn finite(volts: F64) -> Volts {
+// Ends the call if a huge reading has corrected to infinity, which no wait would bring down. Show
+// the reading first, so that the operator sees why.
+fn finite_or_fail(volts: F64) -> Volts {
   if not volts.is_finite() { fail Fault.wait_too_long }
   volts
+}
+
+// The low readings in a row that count toward clearing the cable, and the lowest of them.
+type Streak = empty | lows(size: Int, lowest: F64)
+
+fn Streak.size(self) -> Int {
+  match self {
+    :empty => 0
+    :lows(size, _) => size
+  }
+}
+
+// Adds a low reading. After a rise the charge may be coming back, so only that reading counts.
+fn Streak.after_low(self, volts: F64, setup: Setup) -> Streak {
+  match self {
+    :lows(_, lowest) if volts > lowest + setup.rise_tolerance() => :lows(1, volts)
+    :lows(size, lowest) => :lows(size + 1, min(lowest, volts))
+    :empty => :lows(1, volts)
+  }
+}
+
+// How many volts a reading may be above the lowest in its streak, and still not be a rise.
+fn Setup.rise_tolerance(self) -> F64 { @safe_volts / 10.0 }
+
+fn Record.after_reading(self, volts: Volts, waited_ms: Int) -> Record {
+  Record { volts, readings: @readings + 1, slept_ms: @slept_ms + waited_ms }
 }
 
 // Whether the count would be complete within the limit, if every reading from the end of this wait
