@@ -12,6 +12,11 @@ import big { Nat, power }
 const squarings = 128
 const fraction_bits = 320
 
+// Rounding takes less than 2^-191 of the estimate. The first division loses at most one part in
+// 2^fraction_bits, and each squaring doubles the loss and adds one more. That comes to fewer than
+// 2^(squarings + 1) parts, and 320 - 129 is 191.
+const accurate_bits = fraction_bits - (squarings + 1)
+
 // Every finite F64 is a whole multiple of 2^-1074, which this module calls a unit.
 const unit_bits = 1074
 
@@ -28,6 +33,10 @@ spec fn squared(base: Int, times: Int) -> Int {
 
   if times <= 0 { base } else { squared(base, times - 1) * squared(base, times - 1) }
 }
+
+// The next two functions say what `wait_ms` promises. They spell out 128, 1074 and 191 on purpose.
+// If they used `squarings`, `unit_bits` and `accurate_bits`, a slip in one of those would change
+// the promise along with the code, and the proof would still pass.
 
 // start / threshold < (1 + x / n)^n, where x = ms / RC, with the fractions multiplied out.
 pub spec fn is_long_enough(ms: Int, farads: F64, ohms: F64, start: F64, threshold: F64) -> Bool {
@@ -107,8 +116,8 @@ fn Curve.is_below_after(self, ms: Int) -> Bool {
   }
 
   claim if not result {
-    @threshold.value() * squared(top, squarings) * (power(2, 191) - 1)
-      <= @start.value() * squared(bottom, squarings) * power(2, 191)
+    @threshold.value() * squared(top, squarings) * (power(2, accurate_bits) - 1)
+      <= @start.value() * squared(bottom, squarings) * power(2, accurate_bits)
   }
 
   n_time_constants = @time_constant.shl(squarings)
@@ -127,7 +136,7 @@ fn Curve.is_below_after(self, ms: Int) -> Bool {
     }
 
     proof if factor.value() <= needed.value() {
-      prove power(2, i) <= power(2, 128) by { big.power_of_two_is_monotonic(i, 128) }
+      prove power(2, i) <= power(2, squarings) by { big.power_of_two_is_monotonic(i, squarings) }
       squaring_loses_little(
         factor.value(),
         one,
@@ -161,7 +170,7 @@ fn Curve.is_below_after(self, ms: Int) -> Bool {
       squared(top, squarings),
       squared(bottom, squarings),
       2 * power(2, squarings) - 1,
-      power(2, 191),
+      power(2, accurate_bits),
     )
   }
 
