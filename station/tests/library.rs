@@ -11,6 +11,7 @@ use stet_discharge::{
     wait_ms, wait_until_confirmed, wait_until_safe, Confirmation, Fault, Panel, Probe, ProbeRead,
     Record, Setup,
 };
+use Message::{Countdown, NotCleared, Safe, StillCharged, Unconfirmed};
 
 // RC is 10 ms, so 5000 V needs 47 ms, and 500 V needs 24 ms.
 const SETUP: Setup = Setup {
@@ -65,39 +66,82 @@ impl Probe for ScriptedProbe {
     }
 }
 
-#[derive(Default, PartialEq)]
+#[derive(Clone, Debug, PartialEq)]
+enum Message {
+    Countdown(i64),
+    StillCharged(f64),
+    Unconfirmed(f64, i64, i64),
+    Safe(f64),
+    NotCleared(String),
+}
+
+fn not_cleared(fault: &Fault) -> Message {
+    NotCleared(fault.to_string())
+}
+
+/// What's wrong with a display.
+enum Flaw {
+    /// It takes this long to show anything.
+    Delay(Duration),
+    /// It gives the error "no display" for just the message at this index.
+    ErrorAt(usize),
+    /// It panics with "no display".
+    Panic,
+}
+
+/// Notes each message that it's given, in order, even one that it then fails on.
+#[derive(Default)]
 struct RecordingPanel {
-    countdown: Vec<i64>,
-    still_charged: Vec<f64>,
-    unconfirmed: Vec<(f64, i64, i64)>,
-    safe: Vec<f64>,
-    not_cleared: Vec<String>,
+    given: Vec<Message>,
+    flaw: Option<Flaw>,
+}
+
+impl RecordingPanel {
+    fn with(flaw: Flaw) -> Self {
+        Self {
+            given: Vec::new(),
+            flaw: Some(flaw),
+        }
+    }
+
+    fn show(&mut self, message: Message) -> Result<(), BoxError> {
+        let index = self.given.len();
+        self.given.push(message);
+        match self.flaw {
+            Some(Flaw::Delay(time)) => thread::sleep(time),
+            Some(Flaw::ErrorAt(at)) if at == index => return Err("no display".into()),
+            Some(Flaw::Panic) => panic!("no display"),
+            Some(Flaw::ErrorAt(_)) | None => {}
+        }
+        Ok(())
+    }
+
+    fn without_countdowns(&self) -> Vec<Message> {
+        let mut messages = self.given.clone();
+        messages.retain(|message| !matches!(message, Countdown(_)));
+        messages
+    }
 }
 
 impl Panel for RecordingPanel {
     fn show_countdown(&mut self, ms_left: i64) -> Result<(), BoxError> {
-        self.countdown.push(ms_left);
-        Ok(())
+        self.show(Countdown(ms_left))
     }
 
     fn show_still_charged(&mut self, volts: f64) -> Result<(), BoxError> {
-        self.still_charged.push(volts);
-        Ok(())
+        self.show(StillCharged(volts))
     }
 
     fn show_unconfirmed(&mut self, volts: f64, place: i64, count: i64) -> Result<(), BoxError> {
-        self.unconfirmed.push((volts, place, count));
-        Ok(())
+        self.show(Unconfirmed(volts, place, count))
     }
 
     fn show_safe(&mut self, volts: f64) -> Result<(), BoxError> {
-        self.safe.push(volts);
-        Ok(())
+        self.show(Safe(volts))
     }
 
     fn show_not_cleared(&mut self, reason: String) -> Result<(), BoxError> {
-        self.not_cleared.push(reason);
-        Ok(())
+        self.show(NotCleared(reason))
     }
 }
 
@@ -116,9 +160,17 @@ fn each_reading_comes_after_its_whole_wait() {
     let (outcome, panel) = run(&SETUP, 5000.0, &probe);
 
     assert_eq!(outcome.unwrap(), 49.0);
-    assert_eq!(panel.countdown, [47, 0, 24, 0]);
-    assert_eq!(panel.still_charged, [500.0]);
-    assert_eq!(panel.safe, [49.0]);
+    assert_eq!(
+        panel.given,
+        [
+            Countdown(47),
+            Countdown(0),
+            StillCharged(500.0),
+            Countdown(24),
+            Countdown(0),
+            Safe(49.0)
+        ]
+    );
     let read_at = probe.read_at.borrow();
     assert!(read_at[0] - start >= Duration::from_millis(47));
     assert!(read_at[1] - read_at[0] >= Duration::from_millis(24));
@@ -145,7 +197,10 @@ fn polling_the_call_early_doesnt_shorten_the_wait() {
     });
 
     assert_eq!(outcome.unwrap(), 49.0);
-    assert_eq!(panel.countdown, [1014, 1000, 0]);
+    assert_eq!(
+        panel.given,
+        [Countdown(1014), Countdown(1000), Countdown(0), Safe(49.0)]
+    );
     assert!(probe.read_at.borrow()[0] - start >= Duration::from_millis(1014));
 }
 
@@ -161,7 +216,10 @@ fn an_impossible_reading_is_a_fault() {
         -infinity,
         just_over_range,
     ] {
-        for readings in [&[bad, 1.0][..], &[60.0, bad, 1.0]] {
+        for (readings, before) in [
+            (&[bad, 1.0][..], &[][..]),
+            (&[60.0, bad, 1.0], &[StillCharged(60.0)]),
+        ] {
             let probe = ScriptedProbe::reading(readings);
             let (outcome, panel) = run(&SETUP, 0.0, &probe);
             assert_eq!(
@@ -170,7 +228,10 @@ fn an_impossible_reading_is_a_fault() {
                 "{bad}"
             );
             assert_eq!(probe.reads(), readings.len() - 1);
-            assert!(panel.safe.is_empty());
+            assert_eq!(
+                panel.without_countdowns(),
+                [before, &[not_cleared(&Fault::BadReading)]].concat()
+            );
         }
     }
 }
@@ -180,7 +241,10 @@ fn the_ends_of_the_range_are_valid_readings() {
     for zero in [0.0, -0.0] {
         let (outcome, panel) = run(&SETUP, 0.0, &ScriptedProbe::reading(&[1000.0, zero]));
         assert_eq!(outcome.unwrap(), 0.0);
-        assert_eq!(panel.still_charged, [1000.0]);
+        assert_eq!(
+            panel.without_countdowns(),
+            [StillCharged(1000.0), Safe(0.0)]
+        );
     }
 }
 
@@ -197,14 +261,23 @@ fn a_probe_of_any_range_is_believed_up_to_that_range_and_no_further() {
         let probe = ScriptedProbe::reading(&[range, range / 2.0, range / 8.0]);
         let (outcome, panel) = run(&setup, 0.0, &probe);
         assert_eq!(outcome.unwrap(), range / 8.0);
-        assert_eq!(panel.still_charged, [range, range / 2.0]);
-        assert_eq!(panel.safe, [range / 8.0]);
+        assert_eq!(
+            panel.without_countdowns(),
+            [
+                StillCharged(range),
+                StillCharged(range / 2.0),
+                Safe(range / 8.0)
+            ]
+        );
 
         let just_over_range = f64::from_bits(range.to_bits() + 1);
         let probe = ScriptedProbe::reading(&[just_over_range, 0.0]);
         let (outcome, panel) = run(&setup, 0.0, &probe);
         assert_eq!(outcome.unwrap_err().failed(), Some(Fault::BadReading));
-        assert!(panel.still_charged.is_empty() && panel.safe.is_empty());
+        assert_eq!(
+            panel.without_countdowns(),
+            [not_cleared(&Fault::BadReading)]
+        );
     }
 }
 
@@ -217,7 +290,7 @@ fn a_probe_can_say_why_it_failed() {
         fault.to_string(),
         "the probe failed: no contact; the cable must be treated as charged, and must be grounded"
     );
-    assert!(panel.safe.is_empty());
+    assert_eq!(panel.without_countdowns(), [not_cleared(&fault)]);
 }
 
 #[test]
@@ -230,9 +303,9 @@ fn a_reading_that_the_driver_gives_up_on_is_the_probes_fault() {
     ] {
         let probe = ScriptedProbe::new([answer, ProbeRead::Volts(1.0)]);
         let (outcome, panel) = run(&SETUP, 0.0, &probe);
-        assert_eq!(outcome.unwrap_err().failed(), Some(fault));
+        assert_eq!(outcome.unwrap_err().failed(), Some(fault.clone()));
         assert_eq!(probe.reads(), 1);
-        assert!(panel.safe.is_empty());
+        assert_eq!(panel.without_countdowns(), [not_cleared(&fault)]);
     }
 }
 
@@ -252,82 +325,26 @@ fn an_error_in_the_probes_driver_ends_the_call() {
     };
     assert_eq!(error.kind, ErrorKind::Aborted);
     assert_eq!(error.cause.unwrap().to_string(), "unplugged");
-    assert!(panel.safe.is_empty());
-}
-
-#[derive(Clone, Debug, PartialEq)]
-enum Message {
-    Countdown(i64),
-    StillCharged(f64),
-    Unconfirmed(f64, i64, i64),
-    Safe(f64),
-    NotCleared(String),
-}
-
-/// Notes each message that it's given, and breaks on just the one at `breaks_at`.
-struct BrokenPanel {
-    breaks_at: usize,
-    breakage: fn() -> Result<(), BoxError>,
-    given: Vec<Message>,
-}
-
-impl BrokenPanel {
-    fn new(breaks_at: usize, breakage: fn() -> Result<(), BoxError>) -> Self {
-        Self {
-            breaks_at,
-            breakage,
-            given: Vec::new(),
-        }
-    }
-
-    fn show(&mut self, message: Message) -> Result<(), BoxError> {
-        self.given.push(message);
-        if self.given.len() == self.breaks_at + 1 {
-            (self.breakage)()?;
-        }
-        Ok(())
-    }
-}
-
-impl Panel for BrokenPanel {
-    fn show_countdown(&mut self, ms_left: i64) -> Result<(), BoxError> {
-        self.show(Message::Countdown(ms_left))
-    }
-
-    fn show_still_charged(&mut self, volts: f64) -> Result<(), BoxError> {
-        self.show(Message::StillCharged(volts))
-    }
-
-    fn show_unconfirmed(&mut self, volts: f64, place: i64, count: i64) -> Result<(), BoxError> {
-        self.show(Message::Unconfirmed(volts, place, count))
-    }
-
-    fn show_safe(&mut self, volts: f64) -> Result<(), BoxError> {
-        self.show(Message::Safe(volts))
-    }
-
-    fn show_not_cleared(&mut self, reason: String) -> Result<(), BoxError> {
-        self.show(Message::NotCleared(reason))
-    }
+    assert_eq!(panel.given, [Countdown(0)]);
 }
 
 #[test]
 fn an_error_from_the_panel_ends_the_call_at_that_message() {
     // Each message of a whole run, and how many readings have been taken by then.
     let steps = [
-        (Message::Countdown(1014), 0),
-        (Message::Countdown(1000), 0),
-        (Message::Countdown(0), 0),
-        (Message::StillCharged(500.0), 1),
-        (Message::Countdown(24), 1),
-        (Message::Countdown(0), 1),
-        (Message::Safe(49.0), 2),
+        (Countdown(1014), 0),
+        (Countdown(1000), 0),
+        (Countdown(0), 0),
+        (StillCharged(500.0), 1),
+        (Countdown(24), 1),
+        (Countdown(0), 1),
+        (Safe(49.0), 2),
     ];
     let messages = steps.clone().map(|(message, _)| message);
 
     for (at, (_, reads)) in steps.into_iter().enumerate() {
         let probe = ScriptedProbe::reading(&[500.0, 49.0]);
-        let mut panel = BrokenPanel::new(at, || Err("no display".into()));
+        let mut panel = RecordingPanel::with(Flaw::ErrorAt(at));
         let call = wait_until_safe(&SETUP, OVER_A_SECOND_VOLTS, &mut panel, &probe);
 
         let outcome = block_on(call);
@@ -344,17 +361,17 @@ fn an_error_from_the_panel_ends_the_call_at_that_message() {
 #[test]
 fn a_panic_in_the_panel_reaches_the_caller_and_the_next_call_starts_afresh() {
     let probe = ScriptedProbe::reading(&[49.0]);
-    let mut panel = BrokenPanel::new(0, || panic!("no display"));
+    let mut panel = RecordingPanel::with(Flaw::Panic);
     let panic = catch_unwind(AssertUnwindSafe(|| {
         block_on(wait_until_safe(&SETUP, 5000.0, &mut panel, &probe))
     }));
     assert_eq!(panic.unwrap_err().downcast_ref(), Some(&"no display"));
-    assert_eq!(panel.given, [Message::Countdown(47)]);
+    assert_eq!(panel.given, [Countdown(47)]);
     assert_eq!(probe.reads(), 0);
 
     let (outcome, panel) = run(&SETUP, 5000.0, &probe);
     assert_eq!(outcome.unwrap(), 49.0);
-    assert_eq!(panel.countdown, [47, 0]);
+    assert_eq!(panel.given, [Countdown(47), Countdown(0), Safe(49.0)]);
 }
 
 fn is_refusal(error: Error<Fault>) -> bool {
@@ -417,11 +434,11 @@ fn bad_arguments_are_refused_before_anything_runs() {
             is_refusal(wait_ms(&setup, volts).unwrap_err()),
             "{setup:?} {volts}"
         );
-        assert!(probe.reads() == 0 && panel == RecordingPanel::default());
+        assert!(probe.reads() == 0 && panel.given.is_empty());
 
         let (outcome, panel) = confirm(&setup, volts, &THREE_LOWS, &probe);
         assert!(is_refusal(outcome.unwrap_err()), "{setup:?} {volts}");
-        assert!(probe.reads() == 0 && panel == RecordingPanel::default());
+        assert!(probe.reads() == 0 && panel.given.is_empty());
     }
 }
 
@@ -459,7 +476,7 @@ fn the_station_can_give_up_on_a_long_wait_or_a_silent_probe() {
             .await
         });
         assert_eq!(probe.reads(), reads);
-        assert!(panel.safe.is_empty() && panel.not_cleared.is_empty());
+        assert_eq!(panel.without_countdowns(), []);
     }
 }
 
@@ -471,8 +488,10 @@ fn cables_that_wait_at_the_same_time_keep_their_own_readings() {
                 let probe = ScriptedProbe::reading(&[500.0 + volts, volts]);
                 let (outcome, panel) = run(&SETUP, 5000.0, &probe);
                 assert_eq!(outcome.unwrap(), volts);
-                assert_eq!(panel.still_charged, [500.0 + volts]);
-                assert_eq!(panel.safe, [volts]);
+                assert_eq!(
+                    panel.without_countdowns(),
+                    [StillCharged(500.0 + volts), Safe(volts)]
+                );
             });
         }
     });
@@ -516,42 +535,6 @@ fn record(volts: f64, readings: u64, slept_ms: i64) -> Record {
     }
 }
 
-/// Takes 100 ms to show anything.
-#[derive(Default)]
-struct SlowPanel {
-    given: Vec<Message>,
-}
-
-impl SlowPanel {
-    fn show(&mut self, message: Message) -> Result<(), BoxError> {
-        self.given.push(message);
-        thread::sleep(Duration::from_millis(100));
-        Ok(())
-    }
-}
-
-impl Panel for SlowPanel {
-    fn show_countdown(&mut self, ms_left: i64) -> Result<(), BoxError> {
-        self.show(Message::Countdown(ms_left))
-    }
-
-    fn show_still_charged(&mut self, volts: f64) -> Result<(), BoxError> {
-        self.show(Message::StillCharged(volts))
-    }
-
-    fn show_unconfirmed(&mut self, volts: f64, place: i64, count: i64) -> Result<(), BoxError> {
-        self.show(Message::Unconfirmed(volts, place, count))
-    }
-
-    fn show_safe(&mut self, volts: f64) -> Result<(), BoxError> {
-        self.show(Message::Safe(volts))
-    }
-
-    fn show_not_cleared(&mut self, reason: String) -> Result<(), BoxError> {
-        self.show(Message::NotCleared(reason))
-    }
-}
-
 #[test]
 fn a_healthy_cable_is_confirmed_at_exactly_the_limit_on_a_slow_display() {
     let confirmation = Confirmation {
@@ -559,7 +542,7 @@ fn a_healthy_cable_is_confirmed_at_exactly_the_limit_on_a_slow_display() {
         ..THREE_LOWS
     };
     let probe = ScriptedProbe::reading(&[40.0, 30.0, 20.0]);
-    let mut panel = SlowPanel::default();
+    let mut panel = RecordingPanel::with(Flaw::Delay(Duration::from_millis(100)));
     let start = Instant::now();
     let call = wait_until_confirmed(&BENCH, 500.0, &confirmation, &mut panel, &probe);
 
@@ -567,17 +550,17 @@ fn a_healthy_cable_is_confirmed_at_exactly_the_limit_on_a_slow_display() {
     assert_eq!(
         panel.given,
         [
-            Message::Countdown(2303),
-            Message::Countdown(2000),
-            Message::Countdown(1000),
-            Message::Countdown(0),
-            Message::Unconfirmed(40.0, 1, 3),
-            Message::Countdown(500),
-            Message::Countdown(0),
-            Message::Unconfirmed(30.0, 2, 3),
-            Message::Countdown(500),
-            Message::Countdown(0),
-            Message::Safe(20.0),
+            Countdown(2303),
+            Countdown(2000),
+            Countdown(1000),
+            Countdown(0),
+            Unconfirmed(40.0, 1, 3),
+            Countdown(500),
+            Countdown(0),
+            Unconfirmed(30.0, 2, 3),
+            Countdown(500),
+            Countdown(0),
+            Safe(20.0),
         ]
     );
     let read_at = probe.read_at.borrow();
@@ -595,9 +578,12 @@ fn giving_up_returns_the_record_and_says_to_ground_the_cable() {
         error.to_string(),
         "the cable can't be cleared in time: it must be treated as charged, and must be grounded"
     );
-    assert_eq!(error.failed(), Some(Fault::OutOfTime(record(500.0, 3, 72))));
-    assert_eq!(panel.still_charged, [500.0; 3]);
-    assert!(panel.safe.is_empty());
+    let fault = error.failed().unwrap();
+    assert_eq!(fault, Fault::OutOfTime(record(500.0, 3, 72)));
+    assert_eq!(
+        panel.without_countdowns(),
+        [vec![StillCharged(500.0); 3], vec![not_cleared(&fault)]].concat()
+    );
 }
 
 #[test]
@@ -607,8 +593,14 @@ fn an_impossible_reading_partway_through_the_count_is_a_fault() {
         let (outcome, panel) = confirm(&SETUP, 500.0, &QUICK, &probe);
         assert_eq!(outcome.unwrap_err().failed(), Some(Fault::BadReading));
         assert_eq!(probe.reads(), 3);
-        assert_eq!(panel.unconfirmed, [(40.0, 1, 3), (30.0, 2, 3)]);
-        assert!(panel.safe.is_empty());
+        assert_eq!(
+            panel.without_countdowns(),
+            [
+                Unconfirmed(40.0, 1, 3),
+                Unconfirmed(30.0, 2, 3),
+                not_cleared(&Fault::BadReading)
+            ]
+        );
     }
 }
 
@@ -616,24 +608,24 @@ fn an_impossible_reading_partway_through_the_count_is_a_fault() {
 fn an_error_from_the_panel_ends_the_confirmed_wait_at_that_message() {
     // Each message of a whole run, and how many readings have been taken by then.
     let steps = [
-        (Message::Countdown(24), 0),
-        (Message::Countdown(0), 0),
-        (Message::StillCharged(50.0), 1),
-        (Message::Countdown(5), 1),
-        (Message::Countdown(0), 1),
-        (Message::Unconfirmed(40.0, 1, 3), 2),
-        (Message::Countdown(5), 2),
-        (Message::Countdown(0), 2),
-        (Message::Unconfirmed(30.0, 2, 3), 3),
-        (Message::Countdown(5), 3),
-        (Message::Countdown(0), 3),
-        (Message::Safe(20.0), 4),
+        (Countdown(24), 0),
+        (Countdown(0), 0),
+        (StillCharged(50.0), 1),
+        (Countdown(5), 1),
+        (Countdown(0), 1),
+        (Unconfirmed(40.0, 1, 3), 2),
+        (Countdown(5), 2),
+        (Countdown(0), 2),
+        (Unconfirmed(30.0, 2, 3), 3),
+        (Countdown(5), 3),
+        (Countdown(0), 3),
+        (Safe(20.0), 4),
     ];
     let messages = steps.clone().map(|(message, _)| message);
 
     for (at, (_, reads)) in steps.into_iter().enumerate() {
         let probe = ScriptedProbe::reading(&[50.0, 40.0, 30.0, 20.0]);
-        let mut panel = BrokenPanel::new(at, || Err("no display".into()));
+        let mut panel = RecordingPanel::with(Flaw::ErrorAt(at));
         let call = wait_until_confirmed(&SETUP, 500.0, &QUICK, &mut panel, &probe);
 
         let outcome = block_on(call);
@@ -669,7 +661,7 @@ fn a_count_a_gap_or_a_limit_thats_too_small_is_refused_before_anything_runs() {
             panic!("{confirmation:?}: {outcome:?}")
         };
         assert_eq!(error.kind, ErrorKind::InvalidArgument);
-        assert!(probe.reads() == 0 && panel == RecordingPanel::default());
+        assert!(probe.reads() == 0 && panel.given.is_empty());
     }
 }
 
@@ -683,9 +675,10 @@ fn the_largest_settings_give_up_at_once() {
         };
         let probe = ScriptedProbe::reading(&[1.0]);
         let (outcome, panel) = confirm(&BENCH, 500.0, &confirmation, &probe);
-        let fault = outcome.unwrap_err().failed();
-        assert_eq!(fault, Some(Fault::OutOfTime(record(500.0, 0, 0))));
-        assert!(probe.reads() == 0 && panel.countdown.is_empty());
+        let fault = outcome.unwrap_err().failed().unwrap();
+        assert_eq!(fault, Fault::OutOfTime(record(500.0, 0, 0)));
+        assert_eq!(probe.reads(), 0);
+        assert_eq!(panel.given, [not_cleared(&fault)]);
     }
 }
 
@@ -714,8 +707,7 @@ fn the_station_can_drop_the_call_partway_through_the_count() {
             .await
         });
         assert_eq!(probe.reads(), reads);
-        assert_eq!(panel.unconfirmed, [(40.0, 1, 2)]);
-        assert!(panel.safe.is_empty() && panel.not_cleared.is_empty());
+        assert_eq!(panel.without_countdowns(), [Unconfirmed(40.0, 1, 2)]);
     }
 }
 
@@ -730,12 +722,18 @@ fn a_reading_above_the_range_is_bad_even_if_it_would_correct_to_within_it() {
         the cable must be treated as charged, and must be grounded"
     );
     assert_eq!(error.failed(), Some(Fault::BadReading));
-    assert!(panel.still_charged.is_empty() && panel.safe.is_empty());
+    assert_eq!(
+        panel.without_countdowns(),
+        [not_cleared(&Fault::BadReading)]
+    );
 
     let probe = ScriptedProbe::reading(&[1001.0, 1.0]);
     let (outcome, panel) = confirm(&calibrated(0.75), 500.0, &QUICK, &probe);
     assert_eq!(outcome.unwrap_err().failed(), Some(Fault::BadReading));
-    assert!(panel.still_charged.is_empty() && panel.safe.is_empty());
+    assert_eq!(
+        panel.without_countdowns(),
+        [not_cleared(&Fault::BadReading)]
+    );
 }
 
 #[test]
@@ -744,8 +742,7 @@ fn the_ends_of_the_range_are_valid_with_the_least_factor_and_the_greatest() {
         let probe = ScriptedProbe::reading(&[1000.0, 10.0]);
         let (outcome, panel) = run(&calibrated(factor), 0.0, &probe);
         assert_eq!(outcome.unwrap(), low);
-        assert_eq!(panel.still_charged, [top]);
-        assert_eq!(panel.safe, [low]);
+        assert_eq!(panel.without_countdowns(), [StillCharged(top), Safe(low)]);
 
         let (outcome, _) = run(&calibrated(factor), 0.0, &ScriptedProbe::reading(&[0.0]));
         assert_eq!(outcome.unwrap(), 0.0);
@@ -760,11 +757,23 @@ fn a_reading_that_corrects_to_infinity_is_a_fault_and_not_a_panic() {
     };
     let (outcome, panel) = run(&setup, 0.0, &ScriptedProbe::reading(&[1e308]));
     assert_eq!(outcome.unwrap_err().failed(), Some(Fault::WaitTooLong));
-    assert_eq!(panel.still_charged, [f64::INFINITY]);
+    assert_eq!(
+        panel.without_countdowns(),
+        [
+            StillCharged(f64::INFINITY),
+            not_cleared(&Fault::WaitTooLong)
+        ]
+    );
 
     let (outcome, panel) = confirm(&setup, 0.0, &QUICK, &ScriptedProbe::reading(&[1e308]));
     assert_eq!(outcome.unwrap_err().failed(), Some(Fault::WaitTooLong));
-    assert_eq!(panel.still_charged, [f64::INFINITY]);
+    assert_eq!(
+        panel.without_countdowns(),
+        [
+            StillCharged(f64::INFINITY),
+            not_cleared(&Fault::WaitTooLong)
+        ]
+    );
 }
 
 #[test]
@@ -774,9 +783,12 @@ fn a_probe_thats_stuck_at_a_top_that_corrects_to_just_the_safe_voltage_clears_no
         ..calibrated(0.5)
     };
     let (outcome, panel) = confirm(&setup, 0.0, &QUICK, &ScriptedProbe::reading(&[100.0; 99]));
-    let fault = outcome.unwrap_err().failed();
-    assert_eq!(fault, Some(Fault::OutOfTime(record(50.0, 19, 90))));
-    assert!(panel.unconfirmed.is_empty() && panel.safe.is_empty());
+    let fault = outcome.unwrap_err().failed().unwrap();
+    assert_eq!(fault, Fault::OutOfTime(record(50.0, 19, 90)));
+    assert_eq!(
+        panel.without_countdowns(),
+        [vec![StillCharged(50.0); 19], vec![not_cleared(&fault)]].concat()
+    );
 
     // The single-reading wait sleeps between those readings, so the station can drop it.
     let probe = ScriptedProbe::reading(&[100.0; 999]);
@@ -794,9 +806,15 @@ fn a_probe_thats_stuck_at_a_top_that_corrects_to_just_the_safe_voltage_clears_no
         .await
     });
     assert!(probe.reads() < 999);
-    assert_eq!(panel.countdown[..5], [0, 1, 0, 1, 0]);
-    assert_eq!(panel.still_charged, vec![50.0; probe.reads()]);
-    assert!(panel.safe.is_empty());
+    let next_wait = [StillCharged(50.0), Countdown(1), Countdown(0)];
+    assert_eq!(
+        panel.given[..7],
+        [&[Countdown(0)][..], &next_wait, &next_wait].concat()
+    );
+    assert_eq!(
+        panel.without_countdowns(),
+        vec![StillCharged(50.0); probe.reads()]
+    );
 }
 
 /// Runs one of the waits from 500 V, and returns its error.
@@ -820,7 +838,7 @@ fn a_fault_is_shown_last_and_an_error_from_the_panel_takes_its_place() {
         bleed_ohms: 1e10,
         ..SETUP
     };
-    let countdown = [Message::Countdown(24), Message::Countdown(0)];
+    let countdown = [Countdown(24), Countdown(0)];
     let cases = [
         (
             SETUP,
@@ -843,16 +861,16 @@ fn a_fault_is_shown_last_and_an_error_from_the_panel_takes_its_place() {
         (slow, ProbeRead::Volts(1.0), Fault::WaitTooLong, &[]),
     ];
     for (setup, answer, fault, before) in cases {
-        let messages = [before, &[Message::NotCleared(fault.to_string())]].concat();
+        let messages = [before, &[not_cleared(&fault)]].concat();
         for is_confirmed in [false, true] {
             let probe = ScriptedProbe::new([answer.clone()]);
-            let mut panel = BrokenPanel::new(before.len(), || Ok(()));
+            let mut panel = RecordingPanel::default();
             let error = error_of(is_confirmed, &setup, &mut panel, &probe);
             assert_eq!(error.failed(), Some(fault.clone()));
             assert_eq!(panel.given, messages);
 
             let probe = ScriptedProbe::new([answer.clone()]);
-            let mut panel = BrokenPanel::new(before.len(), || Err("no display".into()));
+            let mut panel = RecordingPanel::with(Flaw::ErrorAt(before.len()));
             let error = error_of(is_confirmed, &setup, &mut panel, &probe);
             assert_eq!(cause_of_abort(error), "no display");
             assert_eq!(panel.given, messages);
@@ -871,23 +889,20 @@ fn cause_of_abort(error: Error<Fault>) -> String {
 #[test]
 fn an_error_from_the_panel_on_giving_up_ends_the_call_with_that_error() {
     let probe = ScriptedProbe::reading(&[500.0; 9]);
-    let mut panel = BrokenPanel::new(9, || Err("no display".into()));
+    let mut panel = RecordingPanel::with(Flaw::ErrorAt(9));
     let error = error_of(true, &SETUP, &mut panel, &probe);
     assert_eq!(cause_of_abort(error), "no display");
-    let warning = Fault::OutOfTime(record(500.0, 3, 72)).to_string();
-    assert_eq!(
-        panel.given[8..],
-        [Message::StillCharged(500.0), Message::NotCleared(warning)]
-    );
+    let warning = not_cleared(&Fault::OutOfTime(record(500.0, 3, 72)));
+    assert_eq!(panel.given[8..], [StillCharged(500.0), warning]);
 }
 
 #[test]
 fn nothing_is_shown_after_an_error_in_the_probes_driver() {
     for is_confirmed in [false, true] {
-        let mut panel = BrokenPanel::new(0, || Ok(()));
+        let mut panel = RecordingPanel::default();
         let error = error_of(is_confirmed, &SETUP, &mut panel, &Unplugged);
         assert_eq!(cause_of_abort(error), "unplugged");
-        assert_eq!(panel.given, [Message::Countdown(24), Message::Countdown(0)]);
+        assert_eq!(panel.given, [Countdown(24), Countdown(0)]);
     }
 }
 
@@ -900,11 +915,11 @@ fn a_probe_that_cant_read_up_to_the_safe_voltage_is_refused() {
     let probe = ScriptedProbe::reading(&[60.0, 60.0, 59.99]);
     let (outcome, panel) = run(&setup, 500.0, &probe);
     assert!(is_refusal(outcome.unwrap_err()));
-    assert!(probe.reads() == 0 && panel == RecordingPanel::default());
+    assert!(probe.reads() == 0 && panel.given.is_empty());
 
     let (outcome, panel) = confirm(&setup, 500.0, &THREE_LOWS, &probe);
     assert!(is_refusal(outcome.unwrap_err()));
-    assert!(probe.reads() == 0 && panel == RecordingPanel::default());
+    assert!(probe.reads() == 0 && panel.given.is_empty());
 
     assert!(is_refusal(wait_ms(&setup, 500.0).unwrap_err()));
 }
