@@ -145,9 +145,13 @@ impl Panel for RecordingPanel {
     }
 }
 
-type Outcome = Result<f64, Error<Fault>>;
+type Outcome<T> = Result<T, Error<Fault>>;
 
-fn run(setup: &Setup, last_volts: f64, probe: &impl Probe) -> (Outcome, RecordingPanel) {
+fn run_until_safe(
+    setup: &Setup,
+    last_volts: f64,
+    probe: &impl Probe,
+) -> (Outcome<f64>, RecordingPanel) {
     let mut panel = RecordingPanel::default();
     let outcome = block_on(wait_until_safe(setup, last_volts, &mut panel, probe));
     (outcome, panel)
@@ -157,7 +161,7 @@ fn run(setup: &Setup, last_volts: f64, probe: &impl Probe) -> (Outcome, Recordin
 fn each_reading_comes_after_its_whole_wait() {
     let probe = ScriptedProbe::reading(&[500.0, 49.0]);
     let start = Instant::now();
-    let (outcome, panel) = run(&SETUP, 5000.0, &probe);
+    let (outcome, panel) = run_until_safe(&SETUP, 5000.0, &probe);
 
     assert_eq!(outcome.unwrap(), 49.0);
     assert_eq!(
@@ -221,7 +225,7 @@ fn an_impossible_reading_is_a_fault() {
             (&[60.0, bad, 1.0], &[StillCharged(60.0)]),
         ] {
             let probe = ScriptedProbe::reading(readings);
-            let (outcome, panel) = run(&SETUP, 0.0, &probe);
+            let (outcome, panel) = run_until_safe(&SETUP, 0.0, &probe);
             assert_eq!(
                 outcome.unwrap_err().failed(),
                 Some(Fault::BadReading),
@@ -239,7 +243,8 @@ fn an_impossible_reading_is_a_fault() {
 #[test]
 fn the_ends_of_the_range_are_valid_readings() {
     for zero in [0.0, -0.0] {
-        let (outcome, panel) = run(&SETUP, 0.0, &ScriptedProbe::reading(&[1000.0, zero]));
+        let (outcome, panel) =
+            run_until_safe(&SETUP, 0.0, &ScriptedProbe::reading(&[1000.0, zero]));
         assert_eq!(outcome.unwrap(), 0.0);
         assert_eq!(
             panel.without_countdowns(),
@@ -259,7 +264,7 @@ fn a_probe_of_any_range_is_believed_up_to_that_range_and_no_further() {
             ..SETUP
         };
         let probe = ScriptedProbe::reading(&[range, range / 2.0, range / 8.0]);
-        let (outcome, panel) = run(&setup, 0.0, &probe);
+        let (outcome, panel) = run_until_safe(&setup, 0.0, &probe);
         assert_eq!(outcome.unwrap(), range / 8.0);
         assert_eq!(
             panel.without_countdowns(),
@@ -272,7 +277,7 @@ fn a_probe_of_any_range_is_believed_up_to_that_range_and_no_further() {
 
         let just_over_range = f64::from_bits(range.to_bits() + 1);
         let probe = ScriptedProbe::reading(&[just_over_range, 0.0]);
-        let (outcome, panel) = run(&setup, 0.0, &probe);
+        let (outcome, panel) = run_until_safe(&setup, 0.0, &probe);
         assert_eq!(outcome.unwrap_err().failed(), Some(Fault::BadReading));
         assert_eq!(
             panel.without_countdowns(),
@@ -284,7 +289,7 @@ fn a_probe_of_any_range_is_believed_up_to_that_range_and_no_further() {
 #[test]
 fn a_probe_can_say_why_it_failed() {
     let probe = ScriptedProbe::new([ProbeRead::Failed("no contact".into())]);
-    let (outcome, panel) = run(&SETUP, 0.0, &probe);
+    let (outcome, panel) = run_until_safe(&SETUP, 0.0, &probe);
     let fault = outcome.unwrap_err().failed().unwrap();
     assert_eq!(
         fault.to_string(),
@@ -302,7 +307,7 @@ fn a_reading_that_the_driver_gives_up_on_is_the_probes_fault() {
         (ProbeRead::Malformed, Fault::BadReading),
     ] {
         let probe = ScriptedProbe::new([answer, ProbeRead::Volts(1.0)]);
-        let (outcome, panel) = run(&SETUP, 0.0, &probe);
+        let (outcome, panel) = run_until_safe(&SETUP, 0.0, &probe);
         assert_eq!(outcome.unwrap_err().failed(), Some(fault.clone()));
         assert_eq!(probe.reads(), 1);
         assert_eq!(panel.without_countdowns(), [not_cleared(&fault)]);
@@ -319,18 +324,33 @@ impl Probe for Unplugged {
 
 #[test]
 fn an_error_in_the_probes_driver_ends_the_call() {
-    let (outcome, panel) = run(&SETUP, 0.0, &Unplugged);
-    let Err(Error::Call(error)) = outcome else {
-        panic!("{outcome:?}")
-    };
-    assert_eq!(error.kind, ErrorKind::Aborted);
-    assert_eq!(error.cause.unwrap().to_string(), "unplugged");
+    let (outcome, panel) = run_until_safe(&SETUP, 0.0, &Unplugged);
+    assert_eq!(cause_of_abort(outcome.unwrap_err()), "unplugged");
     assert_eq!(panel.given, [Countdown(0)]);
 }
 
+/// Runs a wait once for each step, on a display that gives an error there. A step is a message of the
+/// whole run, and how many readings have been taken by then.
+fn assert_each_message_can_end_the_call(
+    wait: Wait,
+    last_volts: f64,
+    readings: &[f64],
+    steps: &[(Message, usize)],
+) {
+    let mut messages = Vec::new();
+    for (at, (message, reads)) in steps.iter().enumerate() {
+        messages.push(message.clone());
+        let probe = ScriptedProbe::reading(readings);
+        let mut panel = RecordingPanel::with(Flaw::ErrorAt(at));
+        let error = wait.error(&SETUP, last_volts, &mut panel, &probe);
+        assert_eq!(cause_of_abort(error), "no display", "message {at}");
+        assert_eq!(panel.given, messages);
+        assert_eq!(probe.reads(), *reads);
+    }
+}
+
 #[test]
-fn an_error_from_the_panel_ends_the_call_at_that_message() {
-    // Each message of a whole run, and how many readings have been taken by then.
+fn an_error_from_the_panel_ends_the_single_reading_wait_at_that_message() {
     let steps = [
         (Countdown(1014), 0),
         (Countdown(1000), 0),
@@ -340,22 +360,12 @@ fn an_error_from_the_panel_ends_the_call_at_that_message() {
         (Countdown(0), 1),
         (Safe(49.0), 2),
     ];
-    let messages = steps.clone().map(|(message, _)| message);
-
-    for (at, (_, reads)) in steps.into_iter().enumerate() {
-        let probe = ScriptedProbe::reading(&[500.0, 49.0]);
-        let mut panel = RecordingPanel::with(Flaw::ErrorAt(at));
-        let call = wait_until_safe(&SETUP, OVER_A_SECOND_VOLTS, &mut panel, &probe);
-
-        let outcome = block_on(call);
-        let Err(Error::Call(error)) = outcome else {
-            panic!("message {at}: {outcome:?}")
-        };
-        assert_eq!(error.kind, ErrorKind::Aborted);
-        assert_eq!(error.cause.unwrap().to_string(), "no display");
-        assert_eq!(panel.given, messages[..=at]);
-        assert_eq!(probe.reads(), reads);
-    }
+    assert_each_message_can_end_the_call(
+        Wait::UntilSafe,
+        OVER_A_SECOND_VOLTS,
+        &[500.0, 49.0],
+        &steps,
+    );
 }
 
 #[test]
@@ -369,13 +379,25 @@ fn a_panic_in_the_panel_reaches_the_caller_and_the_next_call_starts_afresh() {
     assert_eq!(panel.given, [Countdown(47)]);
     assert_eq!(probe.reads(), 0);
 
-    let (outcome, panel) = run(&SETUP, 5000.0, &probe);
+    let (outcome, panel) = run_until_safe(&SETUP, 5000.0, &probe);
     assert_eq!(outcome.unwrap(), 49.0);
     assert_eq!(panel.given, [Countdown(47), Countdown(0), Safe(49.0)]);
 }
 
 fn is_refusal(error: Error<Fault>) -> bool {
     matches!(error, Error::Call(e) if e.kind == ErrorKind::InvalidArgument)
+}
+
+fn assert_all_three_calls_refuse(setup: &Setup, volts: f64) {
+    let case = format!("{setup:?} {volts}");
+    assert!(is_refusal(wait_ms(setup, volts).unwrap_err()), "{case}");
+    for wait in BOTH_WAITS {
+        let probe = ScriptedProbe::reading(&[1.0; 3]);
+        let mut panel = RecordingPanel::default();
+        let error = wait.error(setup, volts, &mut panel, &probe);
+        assert!(is_refusal(error), "{case}");
+        assert!(probe.reads() == 0 && panel.given.is_empty(), "{case}");
+    }
 }
 
 #[test]
@@ -427,18 +449,7 @@ fn bad_arguments_are_refused_before_anything_runs() {
     cases.extend(just_outside.map(|bad| (calibrated(bad), 500.0)));
 
     for (setup, volts) in cases {
-        let probe = ScriptedProbe::reading(&[1.0]);
-        let (outcome, panel) = run(&setup, volts, &probe);
-        assert!(is_refusal(outcome.unwrap_err()), "{setup:?} {volts}");
-        assert!(
-            is_refusal(wait_ms(&setup, volts).unwrap_err()),
-            "{setup:?} {volts}"
-        );
-        assert!(probe.reads() == 0 && panel.given.is_empty());
-
-        let (outcome, panel) = confirm(&setup, volts, &THREE_LOWS, &probe);
-        assert!(is_refusal(outcome.unwrap_err()), "{setup:?} {volts}");
-        assert!(probe.reads() == 0 && panel.given.is_empty());
+        assert_all_three_calls_refuse(&setup, volts);
     }
 }
 
@@ -467,14 +478,8 @@ fn the_station_can_give_up_on_a_long_wait_or_a_silent_probe() {
     for (last_volts, reads) in [(5000.0, 0), (0.0, 1)] {
         let probe = ScriptedProbe::reading(&[]);
         let mut panel = RecordingPanel::default();
-        block_on(async {
-            let mut call = pin!(wait_until_safe(&slow, last_volts, &mut panel, &probe));
-            poll_fn(|context| {
-                assert!(call.as_mut().poll(context).is_pending());
-                Poll::Ready(())
-            })
-            .await
-        });
+        let call = wait_until_safe(&slow, last_volts, &mut panel, &probe);
+        drop_when(call, || true);
         assert_eq!(probe.reads(), reads);
         assert_eq!(panel.without_countdowns(), []);
     }
@@ -486,7 +491,7 @@ fn cables_that_wait_at_the_same_time_keep_their_own_readings() {
         for volts in (0..16).map(f64::from) {
             scope.spawn(move || {
                 let probe = ScriptedProbe::reading(&[500.0 + volts, volts]);
-                let (outcome, panel) = run(&SETUP, 5000.0, &probe);
+                let (outcome, panel) = run_until_safe(&SETUP, 5000.0, &probe);
                 assert_eq!(outcome.unwrap(), volts);
                 assert_eq!(
                     panel.without_countdowns(),
@@ -516,12 +521,12 @@ const QUICK: Confirmation = Confirmation {
     limit_ms: 100,
 };
 
-fn confirm(
+fn run_until_confirmed(
     setup: &Setup,
     last_volts: f64,
     confirmation: &Confirmation,
     probe: &impl Probe,
-) -> (Result<Record, Error<Fault>>, RecordingPanel) {
+) -> (Outcome<Record>, RecordingPanel) {
     let mut panel = RecordingPanel::default();
     let call = wait_until_confirmed(setup, last_volts, confirmation, &mut panel, probe);
     (block_on(call), panel)
@@ -572,7 +577,7 @@ fn a_healthy_cable_is_confirmed_at_exactly_the_limit_on_a_slow_display() {
 #[test]
 fn giving_up_returns_the_record_and_says_to_ground_the_cable() {
     let probe = ScriptedProbe::reading(&[500.0; 9]);
-    let (outcome, panel) = confirm(&SETUP, 500.0, &QUICK, &probe);
+    let (outcome, panel) = run_until_confirmed(&SETUP, 500.0, &QUICK, &probe);
     let error = outcome.unwrap_err();
     assert_eq!(
         error.to_string(),
@@ -590,7 +595,7 @@ fn giving_up_returns_the_record_and_says_to_ground_the_cable() {
 fn an_impossible_reading_partway_through_the_count_is_a_fault() {
     for bad in [-1.0, f64::NAN, f64::NEG_INFINITY, 1000.1] {
         let probe = ScriptedProbe::reading(&[40.0, 30.0, bad, 1.0]);
-        let (outcome, panel) = confirm(&SETUP, 500.0, &QUICK, &probe);
+        let (outcome, panel) = run_until_confirmed(&SETUP, 500.0, &QUICK, &probe);
         assert_eq!(outcome.unwrap_err().failed(), Some(Fault::BadReading));
         assert_eq!(probe.reads(), 3);
         assert_eq!(
@@ -606,7 +611,6 @@ fn an_impossible_reading_partway_through_the_count_is_a_fault() {
 
 #[test]
 fn an_error_from_the_panel_ends_the_confirmed_wait_at_that_message() {
-    // Each message of a whole run, and how many readings have been taken by then.
     let steps = [
         (Countdown(24), 0),
         (Countdown(0), 0),
@@ -621,22 +625,12 @@ fn an_error_from_the_panel_ends_the_confirmed_wait_at_that_message() {
         (Countdown(0), 3),
         (Safe(20.0), 4),
     ];
-    let messages = steps.clone().map(|(message, _)| message);
-
-    for (at, (_, reads)) in steps.into_iter().enumerate() {
-        let probe = ScriptedProbe::reading(&[50.0, 40.0, 30.0, 20.0]);
-        let mut panel = RecordingPanel::with(Flaw::ErrorAt(at));
-        let call = wait_until_confirmed(&SETUP, 500.0, &QUICK, &mut panel, &probe);
-
-        let outcome = block_on(call);
-        let Err(Error::Call(error)) = outcome else {
-            panic!("message {at}: {outcome:?}")
-        };
-        assert_eq!(error.kind, ErrorKind::Aborted);
-        assert_eq!(error.cause.unwrap().to_string(), "no display");
-        assert_eq!(panel.given, messages[..=at]);
-        assert_eq!(probe.reads(), reads);
-    }
+    assert_each_message_can_end_the_call(
+        Wait::UntilConfirmed,
+        500.0,
+        &[50.0, 40.0, 30.0, 20.0],
+        &steps,
+    );
 }
 
 #[test]
@@ -656,11 +650,8 @@ fn a_count_a_gap_or_a_limit_thats_too_small_is_refused_before_anything_runs() {
             limit_ms,
         };
         let probe = ScriptedProbe::reading(&[1.0; 3]);
-        let (outcome, panel) = confirm(&BENCH, 500.0, &confirmation, &probe);
-        let Err(Error::Call(error)) = outcome else {
-            panic!("{confirmation:?}: {outcome:?}")
-        };
-        assert_eq!(error.kind, ErrorKind::InvalidArgument);
+        let (outcome, panel) = run_until_confirmed(&BENCH, 500.0, &confirmation, &probe);
+        assert!(is_refusal(outcome.unwrap_err()), "{confirmation:?}");
         assert!(probe.reads() == 0 && panel.given.is_empty());
     }
 }
@@ -674,7 +665,7 @@ fn the_largest_settings_give_up_at_once() {
             limit_ms: i64::MAX,
         };
         let probe = ScriptedProbe::reading(&[1.0]);
-        let (outcome, panel) = confirm(&BENCH, 500.0, &confirmation, &probe);
+        let (outcome, panel) = run_until_confirmed(&BENCH, 500.0, &confirmation, &probe);
         let fault = outcome.unwrap_err().failed().unwrap();
         assert_eq!(fault, Fault::OutOfTime(record(500.0, 0, 0)));
         assert_eq!(probe.reads(), 0);
@@ -693,19 +684,8 @@ fn the_station_can_drop_the_call_partway_through_the_count() {
         };
         let probe = ScriptedProbe::reading(&[40.0]);
         let mut panel = RecordingPanel::default();
-        block_on(async {
-            let call = wait_until_confirmed(&SETUP, 0.0, &confirmation, &mut panel, &probe);
-            let mut call = pin!(call);
-            poll_fn(|context| {
-                assert!(call.as_mut().poll(context).is_pending());
-                if probe.reads() < reads {
-                    Poll::Pending
-                } else {
-                    Poll::Ready(())
-                }
-            })
-            .await
-        });
+        let call = wait_until_confirmed(&SETUP, 0.0, &confirmation, &mut panel, &probe);
+        drop_when(call, || probe.reads() >= reads);
         assert_eq!(probe.reads(), reads);
         assert_eq!(panel.without_countdowns(), [Unconfirmed(40.0, 1, 2)]);
     }
@@ -714,7 +694,7 @@ fn the_station_can_drop_the_call_partway_through_the_count() {
 #[test]
 fn a_reading_above_the_range_is_bad_even_if_it_would_correct_to_within_it() {
     let probe = ScriptedProbe::reading(&[1001.0, 1.0]);
-    let (outcome, panel) = run(&calibrated(0.75), 500.0, &probe);
+    let (outcome, panel) = run_until_safe(&calibrated(0.75), 500.0, &probe);
     let error = outcome.unwrap_err();
     assert_eq!(
         error.to_string(),
@@ -728,7 +708,7 @@ fn a_reading_above_the_range_is_bad_even_if_it_would_correct_to_within_it() {
     );
 
     let probe = ScriptedProbe::reading(&[1001.0, 1.0]);
-    let (outcome, panel) = confirm(&calibrated(0.75), 500.0, &QUICK, &probe);
+    let (outcome, panel) = run_until_confirmed(&calibrated(0.75), 500.0, &QUICK, &probe);
     assert_eq!(outcome.unwrap_err().failed(), Some(Fault::BadReading));
     assert_eq!(
         panel.without_countdowns(),
@@ -740,11 +720,12 @@ fn a_reading_above_the_range_is_bad_even_if_it_would_correct_to_within_it() {
 fn the_ends_of_the_range_are_valid_with_the_least_factor_and_the_greatest() {
     for (factor, top, low) in [(0.5, 500.0, 5.0), (2.0, 2000.0, 20.0)] {
         let probe = ScriptedProbe::reading(&[1000.0, 10.0]);
-        let (outcome, panel) = run(&calibrated(factor), 0.0, &probe);
+        let (outcome, panel) = run_until_safe(&calibrated(factor), 0.0, &probe);
         assert_eq!(outcome.unwrap(), low);
         assert_eq!(panel.without_countdowns(), [StillCharged(top), Safe(low)]);
 
-        let (outcome, _) = run(&calibrated(factor), 0.0, &ScriptedProbe::reading(&[0.0]));
+        let (outcome, _) =
+            run_until_safe(&calibrated(factor), 0.0, &ScriptedProbe::reading(&[0.0]));
         assert_eq!(outcome.unwrap(), 0.0);
     }
 }
@@ -755,7 +736,7 @@ fn a_reading_that_corrects_to_infinity_is_a_fault_and_not_a_panic() {
         probe_max_volts: f64::MAX,
         ..calibrated(2.0)
     };
-    let (outcome, panel) = run(&setup, 0.0, &ScriptedProbe::reading(&[1e308]));
+    let (outcome, panel) = run_until_safe(&setup, 0.0, &ScriptedProbe::reading(&[1e308]));
     assert_eq!(outcome.unwrap_err().failed(), Some(Fault::WaitTooLong));
     assert_eq!(
         panel.without_countdowns(),
@@ -765,7 +746,8 @@ fn a_reading_that_corrects_to_infinity_is_a_fault_and_not_a_panic() {
         ]
     );
 
-    let (outcome, panel) = confirm(&setup, 0.0, &QUICK, &ScriptedProbe::reading(&[1e308]));
+    let (outcome, panel) =
+        run_until_confirmed(&setup, 0.0, &QUICK, &ScriptedProbe::reading(&[1e308]));
     assert_eq!(outcome.unwrap_err().failed(), Some(Fault::WaitTooLong));
     assert_eq!(
         panel.without_countdowns(),
@@ -782,7 +764,8 @@ fn a_probe_thats_stuck_at_a_top_that_corrects_to_just_the_safe_voltage_clears_no
         probe_max_volts: 100.0,
         ..calibrated(0.5)
     };
-    let (outcome, panel) = confirm(&setup, 0.0, &QUICK, &ScriptedProbe::reading(&[100.0; 99]));
+    let (outcome, panel) =
+        run_until_confirmed(&setup, 0.0, &QUICK, &ScriptedProbe::reading(&[100.0; 99]));
     let fault = outcome.unwrap_err().failed().unwrap();
     assert_eq!(fault, Fault::OutOfTime(record(50.0, 19, 90)));
     assert_eq!(
@@ -793,18 +776,8 @@ fn a_probe_thats_stuck_at_a_top_that_corrects_to_just_the_safe_voltage_clears_no
     // The single-reading wait sleeps between those readings, so the station can drop it.
     let probe = ScriptedProbe::reading(&[100.0; 999]);
     let mut panel = RecordingPanel::default();
-    block_on(async {
-        let mut call = pin!(wait_until_safe(&setup, 0.0, &mut panel, &probe));
-        poll_fn(|context| {
-            assert!(call.as_mut().poll(context).is_pending());
-            if probe.reads() < 3 {
-                Poll::Pending
-            } else {
-                Poll::Ready(())
-            }
-        })
-        .await
-    });
+    let call = wait_until_safe(&setup, 0.0, &mut panel, &probe);
+    drop_when(call, || probe.reads() >= 3);
     assert!(probe.reads() < 999);
     let next_wait = [StillCharged(50.0), Countdown(1), Countdown(0)];
     assert_eq!(
@@ -817,18 +790,46 @@ fn a_probe_thats_stuck_at_a_top_that_corrects_to_just_the_safe_voltage_clears_no
     );
 }
 
-/// Runs one of the waits from 500 V, and returns its error.
-fn error_of(
-    is_confirmed: bool,
-    setup: &Setup,
-    panel: &mut impl Panel,
-    probe: &impl Probe,
-) -> Error<Fault> {
-    if is_confirmed {
-        block_on(wait_until_confirmed(setup, 500.0, &QUICK, panel, probe)).unwrap_err()
-    } else {
-        block_on(wait_until_safe(setup, 500.0, panel, probe)).unwrap_err()
+#[derive(Clone, Copy)]
+enum Wait {
+    UntilSafe,
+    UntilConfirmed,
+}
+
+const BOTH_WAITS: [Wait; 2] = [Wait::UntilSafe, Wait::UntilConfirmed];
+
+impl Wait {
+    /// Runs a call that has to fail, and returns its error. The confirmed wait uses `QUICK`.
+    fn error(
+        self,
+        setup: &Setup,
+        last_volts: f64,
+        panel: &mut RecordingPanel,
+        probe: &impl Probe,
+    ) -> Error<Fault> {
+        match self {
+            Wait::UntilSafe => {
+                block_on(wait_until_safe(setup, last_volts, panel, probe)).unwrap_err()
+            }
+            Wait::UntilConfirmed => {
+                let call = wait_until_confirmed(setup, last_volts, &QUICK, panel, probe);
+                block_on(call).unwrap_err()
+            }
+        }
     }
+}
+
+/// Polls a call until `is_time` says to drop it. The call mustn't end before then.
+fn drop_when(call: impl Future, is_time: impl Fn() -> bool) {
+    let mut call = pin!(call);
+    block_on(poll_fn(|context| {
+        assert!(call.as_mut().poll(context).is_pending());
+        if is_time() {
+            Poll::Ready(())
+        } else {
+            Poll::Pending
+        }
+    }));
 }
 
 #[test]
@@ -862,16 +863,16 @@ fn a_fault_is_shown_last_and_an_error_from_the_panel_takes_its_place() {
     ];
     for (setup, answer, fault, before) in cases {
         let messages = [before, &[not_cleared(&fault)]].concat();
-        for is_confirmed in [false, true] {
+        for wait in BOTH_WAITS {
             let probe = ScriptedProbe::new([answer.clone()]);
             let mut panel = RecordingPanel::default();
-            let error = error_of(is_confirmed, &setup, &mut panel, &probe);
+            let error = wait.error(&setup, 500.0, &mut panel, &probe);
             assert_eq!(error.failed(), Some(fault.clone()));
             assert_eq!(panel.given, messages);
 
             let probe = ScriptedProbe::new([answer.clone()]);
             let mut panel = RecordingPanel::with(Flaw::ErrorAt(before.len()));
-            let error = error_of(is_confirmed, &setup, &mut panel, &probe);
+            let error = wait.error(&setup, 500.0, &mut panel, &probe);
             assert_eq!(cause_of_abort(error), "no display");
             assert_eq!(panel.given, messages);
         }
@@ -890,7 +891,7 @@ fn cause_of_abort(error: Error<Fault>) -> String {
 fn an_error_from_the_panel_on_giving_up_ends_the_call_with_that_error() {
     let probe = ScriptedProbe::reading(&[500.0; 9]);
     let mut panel = RecordingPanel::with(Flaw::ErrorAt(9));
-    let error = error_of(true, &SETUP, &mut panel, &probe);
+    let error = Wait::UntilConfirmed.error(&SETUP, 500.0, &mut panel, &probe);
     assert_eq!(cause_of_abort(error), "no display");
     let warning = not_cleared(&Fault::OutOfTime(record(500.0, 3, 72)));
     assert_eq!(panel.given[8..], [StillCharged(500.0), warning]);
@@ -898,9 +899,9 @@ fn an_error_from_the_panel_on_giving_up_ends_the_call_with_that_error() {
 
 #[test]
 fn nothing_is_shown_after_an_error_in_the_probes_driver() {
-    for is_confirmed in [false, true] {
+    for wait in BOTH_WAITS {
         let mut panel = RecordingPanel::default();
-        let error = error_of(is_confirmed, &SETUP, &mut panel, &Unplugged);
+        let error = wait.error(&SETUP, 500.0, &mut panel, &Unplugged);
         assert_eq!(cause_of_abort(error), "unplugged");
         assert_eq!(panel.given, [Countdown(24), Countdown(0)]);
     }
@@ -912,16 +913,7 @@ fn a_probe_that_cant_read_up_to_the_safe_voltage_is_refused() {
         probe_max_volts: 60.0,
         ..calibrated(0.75)
     };
-    let probe = ScriptedProbe::reading(&[60.0, 60.0, 59.99]);
-    let (outcome, panel) = run(&setup, 500.0, &probe);
-    assert!(is_refusal(outcome.unwrap_err()));
-    assert!(probe.reads() == 0 && panel.given.is_empty());
-
-    let (outcome, panel) = confirm(&setup, 500.0, &THREE_LOWS, &probe);
-    assert!(is_refusal(outcome.unwrap_err()));
-    assert!(probe.reads() == 0 && panel.given.is_empty());
-
-    assert!(is_refusal(wait_ms(&setup, 500.0).unwrap_err()));
+    assert_all_three_calls_refuse(&setup, 500.0);
 }
 
 #[test]
