@@ -119,7 +119,7 @@ fn an_open_bleed_resistor_ends_with_a_warning_to_ground_the_cable() {
 }
 
 #[test]
-fn so_does_one_that_leaves_the_cable_above_the_probes_range() {
+fn a_cable_thats_stuck_above_the_probes_range_ends_with_a_warning_to_ground_it() {
     let output = station(&["--open-resistor", "1001"]);
     assert_eq!(output.status.code(), Some(1));
     assert_eq!(
