@@ -123,29 +123,6 @@ Set `calibration_factor` from the probe's certificate: the true voltage is its r
 - **The probe has to be able to read up to the safe voltage.** All three calls refuse a setup whose range times its factor is below `safe_volts`, such as 60 V and 0.75 for 50 V. Exactly the safe voltage is accepted. The safe voltage also has to be within the probe's own range.
 - So a reading at the top of the range, which may stand for any higher voltage, never clears a cable. But **leave a margin:** with a range of 100 V and a factor of 0.5, a saturated probe that wavers to 99.99 reads low.
 
-## Updating an older station
-**If it was written before "not cleared",** add `show_not_cleared` to each `Panel`. That's all that it needs to keep building. Have it replace any countdown or verdict that's on the display:
-```rust
-fn show_not_cleared(&mut self, reason: String) -> Result<(), stet_discharge::stet::BoxError> {
-    println!("DO NOT UNPLUG: not cleared: {reason}");
-    Ok(())
-}
-```
-Keep the station's own warning after an error, and clear the verdict before each call, as the example above does. Two other things have changed for it: a rise starts the confirmed wait's count over, and a setup whose range times its factor is below the safe voltage is refused.
-
-**If it was also written before the calibration factor,** add `calibration_factor: 1.0` to each `Setup`, or the probe's own factor. A factor of 1 changes no answer, but the text of each `Fault` but `OutOfTime` now ends with "; the cable must be treated as charged, and must be grounded".
-
-**If it was also written before the confirmed wait,** it needs up to three more changes:
-1. Add `show_unconfirmed` to each `Panel`. Only the confirmed wait calls it, for a low reading that doesn't complete the count. Make sure that nobody could take it for the verdict:
-   ```rust
-   fn show_unconfirmed(&mut self, volts: f64, place: i64, count: i64) -> Result<(), stet_discharge::stet::BoxError> {
-       println!("DO NOT UNPLUG: {volts} V, {place} of {count}");
-       Ok(())
-   }
-   ```
-2. If you list every case of `Fault`, as in a `match`, add `Fault::OutOfTime(record)`. Only the confirmed wait gives it.
-3. `Fault` can now hold a voltage, so it's no longer `Eq`, `Hash`, `PartialOrd` or `Ord`. `==` still works. Take those derives off any type of yours that holds one, and to sort faults or use them as keys, use their text.
-
 ## How it's checked
 The proofs cover all inputs, and all that the probe can answer. Their limits are listed after them.
 
@@ -200,3 +177,6 @@ It's also proved that none of the three calls panics by itself, unless it runs o
 - That a simulated cable at 55 V, with 10 V of hum, gets past a gap of 500 and not one of 507, unless the probe's delay undoes that.
 - That no "not cleared" follows a refused argument, an error from your `Panel` or `Probe`, or a dropped call.
 - The Rust side: impossible readings and arguments, probes of many ranges and factors, an error from the `Panel` at each message, a `Panel` that panics, an error from the `Probe`, a driver that gives up on a reading, real sleeps, early polls, dropping the call, several cables at once, and the demo. test/hosts.sh runs those tests.
+
+## Updating an older station
+[UPDATING.md](UPDATING.md) has the steps for a station that was written for an earlier version.
