@@ -1,76 +1,68 @@
 # discharge
 
-A library for a cable test station's Rust program. It works out how long a cable's charge needs to decay, sleeps for that long while the operator sees a countdown, and reads the station's probe. It corrects each reading by the probe's calibration factor. A reading is *low* if its corrected voltage is below the safe voltage. A high one extends the wait. A wait that ends with a fault shows "not cleared".
+After a high-voltage test, a long cable holds a dangerous charge. This library lets a test station's Rust program wait until that charge has bled away. It works out how long the decay takes, shows the operator a countdown, and then reads the station's probe. Only the probe's readings can clear the cable.
 
-## Which call to use
-**Use `wait_until_confirmed` wherever an operator will unplug the cable.** It needs several low readings in a row, some time apart and with no clear rise, and it gives up on a cable that won't discharge, so that someone can be told to ground it.
+Call `wait_until_confirmed` wherever an operator will unplug the cable, and first read [what can still hurt an operator](#what-can-still-hurt-an-operator).
 
-`wait_until_safe` is for stations that already rely on it. One low reading clears the cable, even a noisy dip, and it has no limit, so it waits forever on an open bleed resistor.
+## Run the confirmed wait
+These commands build the crate and run an example:
 
-**A detached probe still fools both.** If it has come off the cable and reads 0 V, the cable is cleared. Confirming also only makes noise less likely to clear a cable, since as many dips in a row as the count will still do it.
+```sh
+stet release discharge.stet --lib rust -o dist/rust
+cargo run --manifest-path station/Cargo.toml --example confirm
+```
 
-**The probe has to filter mains hum,** at 50 Hz and 60 Hz. Hum isn't random: readings that are a whole number of cycles apart all catch the same dip. A cable that's stuck at 55 V, with 10 V of hum on its readings, can then read 45 V every time. That looks just like a safe cable, so the library can't tell them apart.
-
-## Try it
-Build the crate, and run the small station in station/, which discharges a simulated cable from 5000 V:
-
-    stet release discharge.stet --lib rust -o dist/rust
-    cargo run --manifest-path station/Cargo.toml -- 5000
-
-It prints something like this:
-
-    DO NOT UNPLUG: next reading in 2.303 s
-    DO NOT UNPLUG: next reading in 2.000 s
-    DO NOT UNPLUG: next reading in 1.000 s
-    DO NOT UNPLUG: still at 61.8 V
-    DO NOT UNPLUG: next reading in 0.106 s
-    DO NOT UNPLUG: still at 50.4 V
-    DO NOT UNPLUG: next reading in 0.004 s
-    SAFE: the probe reads 49.7 V
-
-That's `wait_until_safe`. To see the confirmed wait, on a healthy cable and then with an open bleed resistor:
-
-    cargo run --manifest-path station/Cargo.toml -- --confirmed 500
-    cargo run --manifest-path station/Cargo.toml -- --open-resistor 500
-
-The first ends something like this:
-
-    DO NOT UNPLUG: 21.3 V, 1 of 3
-    DO NOT UNPLUG: next reading in 0.500 s
-    DO NOT UNPLUG: 8.3 V, 2 of 3
-    DO NOT UNPLUG: next reading in 0.500 s
-    SAFE: the probe reads 3.2 V
-    record: 3.2 V, 4 readings, 2652 ms slept
-
-And the second:
-
-    DO NOT UNPLUG: still at 500 V
-    DO NOT UNPLUG: not cleared: the cable can't be cleared in time: it must be treated as charged, and must be grounded
-    record: 500 V, 3 readings, 3456 ms slept
-    DO NOT UNPLUG: the cable can't be cleared in time: it must be treated as charged, and must be grounded
-
-The last line is the station's own warning, which it prints to standard error after any error.
-
-## Use it
-Add `stet_discharge = { path = "dist/rust" }` to your dependencies. Implement `Probe` for your meter and `Panel` for your display, as station/src/main.rs does. Then, on any executor:
+This is the whole example, station/examples/confirm.rs. To start your own station from it, add `stet_discharge = { path = "…/dist/rust" }` to your dependencies, and put in your own probe and display.
 
 ```rust
-use stet_discharge::{stet, wait_until_confirmed, Confirmation, Fault, Panel, Probe, Setup};
+use std::cell::Cell;
+use std::process::ExitCode;
+use stet_discharge::stet::{block_on, BoxError};
+use stet_discharge::{wait_until_confirmed, Confirmation, Panel, Probe, ProbeRead, Setup};
 
-/// What your station has to tell the operator by itself.
-trait Station: Panel {
-    /// Replaces all that's on the display with "do not unplug".
-    fn clear_verdict(&mut self);
-    /// Warns the operator even if the display has failed, as a lamp or a buzzer can.
-    fn warn(&mut self, text: &str);
+/// Stands in for your meter's driver. Each of its readings is half the one before.
+struct PretendProbe(Cell<f64>);
+
+impl Probe for PretendProbe {
+    async fn read(&self, _max_volts: f64) -> Result<ProbeRead, BoxError> {
+        Ok(ProbeRead::Volts(self.0.replace(self.0.get() / 2.0)))
+    }
 }
 
-async fn after_test(station: &mut impl Station, probe: &impl Probe) -> Result<(), stet::Error<Fault>> {
+/// Stands in for your display, where each message replaces the one before.
+struct Screen;
+
+impl Screen {
+    fn show(&mut self, text: &str) -> Result<(), BoxError> {
+        println!("{text}");
+        Ok(())
+    }
+}
+
+impl Panel for Screen {
+    fn show_countdown(&mut self, ms_left: i64) -> Result<(), BoxError> {
+        self.show(&format!("DO NOT UNPLUG: next reading in {ms_left} ms"))
+    }
+    fn show_still_charged(&mut self, volts: f64) -> Result<(), BoxError> {
+        self.show(&format!("DO NOT UNPLUG: still at {volts} V"))
+    }
+    fn show_unconfirmed(&mut self, volts: f64, place: i64, count: i64) -> Result<(), BoxError> {
+        self.show(&format!("DO NOT UNPLUG: {volts} V, {place} of {count}"))
+    }
+    fn show_safe(&mut self, volts: f64) -> Result<(), BoxError> {
+        self.show(&format!("SAFE: {volts} V"))
+    }
+    fn show_not_cleared(&mut self, reason: String) -> Result<(), BoxError> {
+        self.show(&format!("DO NOT UNPLUG: not cleared: {reason}"))
+    }
+}
+
+async fn after_test(last_volts: f64, probe: &impl Probe) -> Result<(), BoxError> {
     // A call that's refused shows nothing, which would leave the previous cable's "safe" in view.
-    station.clear_verdict();
+    Screen.show("DO NOT UNPLUG")?;
 
     let setup = Setup {
-        capacitance_farads: 2e-6,
+        capacitance_farads: 2e-7,
         bleed_ohms: 1e6,
         safe_volts: 50.0,
         probe_max_volts: 1000.0,
@@ -81,47 +73,80 @@ async fn after_test(station: &mut impl Station, probe: &impl Probe) -> Result<()
         gap_ms: 507, // Not a whole number of mains cycles. The probe still has to filter hum.
         limit_ms: 30_000,
     };
-    match wait_until_confirmed(&setup, 5000.0, &confirmation, station, probe).await {
-        Ok(record) => {
-            println!("cleared at {} V", record.volts);
-            Ok(())
-        }
-        Err(error) => {
-            // The library shows a Fault, but no other error.
-            station.warn(&format!("DO NOT UNPLUG, ground the cable: {error}"));
-            Err(error)
-        }
+    wait_until_confirmed(&setup, last_volts, &confirmation, &mut Screen, probe).await?;
+    Ok(())
+}
+
+fn main() -> ExitCode {
+    if let Err(error) = block_on(after_test(5000.0, &PretendProbe(Cell::new(40.0)))) {
+        // The display may be what failed, so a real station also needs a lamp or a buzzer.
+        eprintln!("DO NOT UNPLUG, ground the cable: {error}");
+        return ExitCode::FAILURE;
     }
+    ExitCode::SUCCESS
 }
 ```
 
-- `count` is how many low readings in a row clear the cable, and `gap_ms` is the fewest milliseconds between readings. Each has to be 1 or more. A high reading starts the count over, and is followed by the gap or its own computed wait, whichever is longer.
-- The example's gap is 507 because 500 is a whole number of cycles at both 50 Hz and 60 Hz. **The probe's own delay can undo that,** since it's added to the gap, as is the display's. Another 13 ms makes 26 whole cycles at 50 Hz, and 10 ms makes almost exactly 31 at 60 Hz. So no gap takes the place of a filter.
-- **A rise starts the count over too,** since the charge may be coming back. A low reading is a *rise* if its corrected voltage is above the lowest one in the current count plus `safe_volts / 10`. Exactly that sum isn't one. A rise is the new count's first reading, so it's shown as "1 of 3", the gap follows, and giving up goes by the new count. `wait_until_safe` has no such rule.
-- **A slower rise is still cleared.** With a safe voltage of 50 V, readings of 44, 46.5 and 49 V clear a cable that may go on rising. More readings or a longer gap give a rise more time to show.
-- `limit_ms`, 0 or more, is the most that the call may sleep in all. Time spent in your display or probe doesn't count. As soon as no readings could clear the cable within it, the call ends with `Fault::OutOfTime`. That may be before any countdown or reading.
-- Success and `OutOfTime` both give you a `Record`: the latest voltage, the number of readings taken and the milliseconds slept.
-- `wait_until_safe(&setup, 5000.0, panel, probe)` takes no `Confirmation`, and returns just the corrected voltage.
+It prints:
 
-For both waits:
+```text
+DO NOT UNPLUG
+DO NOT UNPLUG: next reading in 922 ms
+DO NOT UNPLUG: next reading in 0 ms
+DO NOT UNPLUG: 40 V, 1 of 3
+DO NOT UNPLUG: next reading in 507 ms
+DO NOT UNPLUG: next reading in 0 ms
+DO NOT UNPLUG: 20 V, 2 of 3
+DO NOT UNPLUG: next reading in 507 ms
+DO NOT UNPLUG: next reading in 0 ms
+SAFE: 10 V
+```
 
-- **A `Fault` is shown before it's returned.** `show_not_cleared` gets its text, which says to ground the cable. That's the last message, and it's shown once, even if nothing was shown before.
-- **Clear the previous verdict before the call, and warn the operator yourself after any error.** A refused argument, an error from your `Panel` or `Probe`, and a dropped or interrupted call show nothing more, so the display keeps its last message. That may be a countdown of 0, or the previous cable's verdict if you haven't cleared it. Treat the cable as charged, and say to ground it, since the text of a `stet::Error::Call` doesn't.
-- A reading that's negative, not finite or above the probe's range gives `Fault::BadReading`, so an open bleed resistor that leaves a cable above that range may give it in place of `OutOfTime`. Impossible arguments, such as a safe voltage above the probe's range, are refused before anything runs.
-- **A probe that gives no reading is `Fault::ProbeFailed`,** whether its driver answers `Failed`, `TimedOut` or `Canceled`. If it answers `Malformed`, that's a `BadReading`.
-- **An error from your `Panel` or `Probe` ends the call at once.** You get `stet::Error::Call`, whose `kind` is `Aborted` and whose `cause` is your error. Nothing more is shown or read. That goes for `show_safe` too: the reading was low, but the call returns the error and not the reading. And an error from `show_not_cleared` is returned in place of the `Fault`. If the wait should go on without a display, have `show_countdown`, `show_still_charged` and `show_unconfirmed` return `Ok`.
-- **Timing out a silent probe is its driver's job.** Both calls wait for as long as it takes to answer. Drop the future to give up on either, at any point.
-- `wait_ms(&setup, volts)` gives just the computed wait, which is R × C × ln(volts / safe_volts), rounded up to a whole millisecond.
+station/ also has a demo with a simulated cable. In the second command, replace `--example confirm` with `-- --confirmed 500` to see that cable cleared, or with `-- --open-resistor 500` to see the wait give up.
 
-## The calibration factor
-Set `calibration_factor` from the probe's certificate: the true voltage is its reading times that factor. With 1.25, a reading of 48 is 60 V. Use 1 if the probe has none, or if your driver already applies it.
+## How it decides
+Each reading is multiplied by `calibration_factor`, which has to be from 0.5 to 2. Use 1 if the probe has none, or if your driver already applies it. The library compares, shows and returns that corrected voltage, and the reading is *low* if it's below `safe_volts`. The last measured voltage comes from another meter, so it isn't corrected.
 
-- A factor that's below 0.5, above 2 or not a number is likely a typing slip, such as 102 for 1.02. All three calls refuse it as an `InvalidArgument`, before anything is shown or read.
-- Both waits use the corrected voltage in place of the reading: to compare with `safe_volts`, to work out the next wait, in every message, and in what's returned, including the `Record`.
-- The last measured voltage comes from another meter, so it isn't corrected. Nor is the voltage that you give `wait_ms`.
-- `probe_max_volts` is the most that the probe itself reads, and a bad reading is judged before it's corrected. So a corrected voltage may be above it.
-- **The probe has to be able to read up to the safe voltage.** All three calls refuse a setup whose range times its factor is below `safe_volts`, such as 60 V and 0.75 for 50 V. Exactly the safe voltage is accepted. The safe voltage also has to be within the probe's own range.
-- So a reading at the top of the range, which may stand for any higher voltage, never clears a cable. But **leave a margin:** with a range of 100 V and a factor of 0.5, a saturated probe that wavers to 99.99 reads low.
+`probe_max_volts` is the most that the probe itself reads. It has to reach `safe_volts`, both as it is and times the factor.
+
+The first wait is R × C × ln(volts / safe_volts) for the last measured voltage, rounded up to a whole millisecond. After that, the `Confirmation` decides:
+
+- `count` low readings in a row clear the cable. A high reading starts the count over. So does a *rise*, which is a low reading more than `safe_volts / 10` above the lowest in the count. A rise is the new count's first reading.
+- `gap_ms` is slept between readings, or a high reading's own computed wait if that's longer. The count and the gap have to be 1 or more.
+- `limit_ms`, which may be 0, is the most that the call sleeps in all. The call gives up as soon as no readings could clear the cable within it.
+
+Clearing the cable and giving up both return a `Record` of the latest voltage, the number of readings and the milliseconds slept.
+
+There are two other calls. `wait_ms` returns just the computed wait, and shows nothing. `wait_until_safe` takes no `Confirmation`, and returns the first low reading. It's only for stations that already rely on it.
+
+## When a call fails
+After any error, treat the cable as charged. A wait shows a `Fault` as "not cleared" before it returns it, and each fault's text says to ground the cable.
+
+- `OutOfTime` means that the confirmed wait gave up.
+- `BadReading` means that a reading was negative, not finite or above the probe's range before it was corrected, or that the driver answered `Malformed`. A cable that stays above that range gives this too.
+- `ProbeFailed` means that the driver answered `Failed`, `TimedOut` or `Canceled`.
+- `WaitTooLong` means that one wait would take 292 million years or more.
+
+The other errors are a `stet::Error::Call`. An impossible argument is refused as `InvalidArgument`, before anything is shown or read. An error from your `Panel` or `Probe` ends the call at once as `Aborted`, with your error as its `cause`. That takes the place of the result, even if it comes from `show_safe` or `show_not_cleared`. You can also drop the call at any point.
+
+## What can still hurt an operator
+The library can't tell these from a safe cable:
+
+- **A detached probe** that reads 0 V clears a charged cable.
+- **Noise** clears one if it dips as many times in a row as the count.
+- **Mains hum** makes one dip repeat, so the probe has to filter it, at 50 Hz and 60 Hz. With 10 V of hum, a cable at 55 V can read 45 V every time. The example's gap of 507 avoids a whole number of cycles, but a delay of 10 or 13 ms in the probe or the display undoes that.
+- **A meter that updates more slowly than the gap** counts one dip several times. Make the gap longer than the meter takes to update.
+- **A slow rise** is cleared. With a safe voltage of 50 V, readings of 44, 46.5 and 49 V clear a cable that may go on rising. More readings or a longer gap give a rise more time to show.
+- **A saturated probe** can read low if its range only just reaches the safe voltage. With a range of 100 V and a factor of 0.5, one that wavers to 99.99 is below 50 V. Leave a margin, since the library enforces none.
+- **The safe voltage has no ceiling,** so 500 typed for 50 isn't caught, and clears a cable at 450 V.
+
+These leave the operator with no warning:
+
+- **Only a `Fault` is shown.** After a refused argument, an error from your `Panel` or `Probe`, or a dropped or interrupted call, the display keeps its last message. That may be a countdown of 0, or the previous cable's "safe". So clear the verdict before each call, and say yourself to ground the cable after any error, as the example does.
+- **The limit isn't a deadline.** It leaves out the time that your display and probe take, and any that the timer is late by. A probe that never answers holds the call forever, so its driver has to time it out.
+- **An executor whose waker panics** can stall every cable's wait, with no error, because all the waits share one timer thread. Use an executor whose wakers never panic, even after it has shut down.
+
+**`wait_until_safe` is weaker on both counts.** One noisy dip clears the cable, and it waits forever on an open bleed resistor.
 
 ## How it's checked
 The proofs cover all inputs, and all that the probe can answer. Their limits are listed after them.
