@@ -15,10 +15,13 @@
 ## Other rules
 - Capacitance, resistance, the safe voltage and the probe's range have to be finite and above zero. A zero is refused, since it's likely to be a setting that nobody filled in.
 - The last measured voltage has to be finite and not negative. It may be above the probe's range, since the test's own meter may read far higher.
+- The range times the factor is an ordinary floating-point product, and may be exactly the safe voltage.
+- The computed wait for exactly the safe voltage is 1 ms.
 - A reading of -0.0 is zero, and so is valid.
 - A valid reading may correct to above the probe's range. If it corrects to infinity, it's shown as still charged at infinity, and the call ends with `WaitTooLong`.
 - In the confirmed wait, a computed wait that's too long to count gives `WaitTooLong`, with no record, and not `OutOfTime`.
 - The gap only comes between readings, so the first wait may be shorter.
 - The reading that completes the count is shown only as safe, and not with its place.
 - Before each wait, including the first, the confirmed wait adds up the time slept, that wait, and one gap for each low reading that would still be needed if the next were low and not a rise. It gives up at once if that's over the limit, or too large to count. Exactly the limit fits.
+- The latest reading is shown before giving up. If none was taken, the record holds the last measured voltage.
 - A slow display or a late executor makes the countdown run slow, and it skips nothing.

@@ -127,7 +127,7 @@ After any error, treat the cable as charged. A wait shows a `Fault` as "not clea
 - `ProbeFailed` means that the driver answered `Failed`, `TimedOut` or `Canceled`.
 - `WaitTooLong` means that one wait would take 292 million years or more.
 
-The other errors are a `stet::Error::Call`. An impossible argument is refused as `InvalidArgument`, before anything is shown or read. An error from your `Panel` or `Probe` ends the call at once as `Aborted`, with your error as its `cause`. That takes the place of the result, even if it comes from `show_safe` or `show_not_cleared`. You can also drop the call at any point.
+The other errors are a `stet::Error::Call`. An impossible argument is refused as `InvalidArgument`, before anything is shown or read. An error from your `Panel` or `Probe` ends the call at once as `Aborted`, with your error as its `cause`. That takes the place of the result, even if it comes from `show_safe` or `show_not_cleared`. If a wait should go on without a display, have the other three methods return `Ok`. You can also drop the call at any point.
 
 ## What can still hurt an operator
 The library can't tell these from a safe cable:
@@ -142,66 +142,48 @@ The library can't tell these from a safe cable:
 
 These leave the operator with no warning:
 
-- **Only a `Fault` is shown.** After a refused argument, an error from your `Panel` or `Probe`, or a dropped or interrupted call, the display keeps its last message. That may be a countdown of 0, or the previous cable's "safe". So clear the verdict before each call, and say yourself to ground the cable after any error, as the example does.
+- **An error that isn't a `Fault` isn't shown.** After a refused argument, an error from your `Panel` or `Probe`, or a dropped or interrupted call, the display keeps its last message. That may be a countdown of 0, or the previous cable's "safe". So clear the verdict before each call, and say yourself to ground the cable after any error, as the example does.
 - **The limit isn't a deadline.** It leaves out the time that your display and probe take, and any that the timer is late by. A probe that never answers holds the call forever, so its driver has to time it out.
 - **An executor whose waker panics** can stall every cable's wait, with no error, because all the waits share one timer thread. Use an executor whose wakers never panic, even after it has shut down.
 
 **`wait_until_safe` is weaker on both counts.** One noisy dip clears the cable, and it waits forever on an open bleed resistor.
 
-## How it's checked
-The proofs cover all inputs, and all that the probe can answer. Their limits are listed after them.
+## What's proved and what's only tested
+The proofs cover all inputs, and all that the probe can answer.
 
 **Proved of both waits:**
-- A cable is declared safe only on a low reading, so never on one at the top of the probe's range. The voltage that's shown and returned is that reading's, corrected. Nothing is shown after that.
-- The probe is read only after the whole wait has been slept, and the library asks for no other sleep. The first wait is computed from the last measured voltage, as it was given. Each later one is computed from the latest corrected reading.
-- The countdown shows exactly the time that's still to be slept. It's shown as a wait begins, and at each whole second down to 0.
-- No wait begins until the latest reading has been shown, just once and corrected. It's shown as still charged just when it's at the safe voltage or above.
-- Every reading from zero to the top of the probe's range is accepted, and so is every valid argument.
-- A reading that's rejected ends the call with `BadReading`, and one that corrects to infinity ends it with `WaitTooLong`. Any other `Fault` is also given just when its own cause has happened. A call that ends with a `Fault` hasn't shown the cable as safe.
-- A call that ends with any `Fault` but `Interrupted` shows "not cleared" with that fault's text, once, as its last message. One that clears the cable or is interrupted doesn't show it.
+- A cable is declared safe only on a low reading that has just been taken, and never on one at the top of the probe's range. Its corrected voltage is shown and returned, and nothing is shown after it.
+- The probe is read only after the whole wait for the latest voltage has been slept, and there's no other sleep. The countdown shows exactly the time that's left, at the start and on each whole second.
+- Each valid reading is shown once before the next wait, and as still charged just when it isn't low.
+- Every valid argument and reading is accepted, and each `Fault` is given just when its cause has happened.
+- After a `Fault`, the cable hasn't been shown as safe. Unless the call was interrupted, the last message is "not cleared" with that fault's text. It's shown once, and in no other case.
+- Neither panics by itself, unless it runs out of stack or memory.
 
-**Proved of `wait_until_safe`:**
-- The first low reading clears the cable.
-- After any other valid reading, the next wait is at least 1 ms.
+**Proved of each call:**
+- `wait_until_confirmed` clears the cable as soon as the count is complete, and no sooner. The readings that clear it were all low and at least the gap apart, and none is more than a tenth of the safe voltage above an earlier one. The places that it shows and the record are true.
+- It never sleeps more than the limit, or takes more than limit / gap + 1 readings. It gives up just when low readings with no rise couldn't complete the count in time.
+- `wait_until_safe` clears the cable on the first low reading, and sleeps at least 1 ms after a high one.
+- `wait_ms` always ends, with an answer or `WaitTooLong`. The wait is zero just when the voltage is below the safe voltage. It's never shorter than the exact decay time, and is rounded up only to the next millisecond.
 
-**Proved of `wait_until_confirmed`:**
-- The cable is cleared as soon as the count is complete, and no sooner. Until then, each low reading is shown with its true place in the count. A high reading empties the count, and a rise is the first of a new one.
-- The latest `count` readings of a cable that's cleared were all low, and none is more than a tenth of the safe voltage above an earlier one of them.
-- Between two readings it sleeps for the gap or the computed wait, whichever is longer.
-- It never sleeps more than the limit in all, and takes at most limit / gap + 1 readings.
-- It gives up just when the count couldn't be completed within the limit, even if every reading from then on were low, with no rise. It shows the latest reading first, and doesn't start the next wait.
-- The record holds the number of readings, the time slept and the latest corrected voltage. If nothing was read, it holds the last measured voltage.
-
-**Proved of the calibration factor:**
-- A setup can only hold a factor from 0.5 to 2, and a range that reaches the safe voltage, both as it's read and as it's corrected.
-- With a factor of 1, a reading keeps its value.
-- A factor above 1 never makes a reading smaller.
-
-**Proved of the computed wait:**
-- It's zero if the voltage is below the safe voltage, and only then. At the safe voltage it's 1 ms.
-- From any higher voltage, it's never shorter than the exact decay time.
-- It's rounded up no further than the next whole millisecond, apart from the tiny margin below. It's only refused as `WaitTooLong` if it would be about 292 million years or more.
-- Working it out always ends.
-
-It's also proved that none of the three calls panics by itself, unless it runs out of stack or memory.
+It's also proved that a `Setup` can only hold a factor from 0.5 to 2 and a range that reaches the safe voltage. A factor of 1 leaves a reading as it is, and a larger one never lowers it.
 
 **Where the proofs stop:**
-- **Time slept means the sleep that the library asks for.** The proofs trust the system's timer not to wake early. It may wake late, and your display and probe take time too, so a call can last longer than its limit, its countdown or its record says.
-- **Neither wait is proved to end.** So what's said above about clearing a cable or giving a `Fault` is proved of calls that do end. `wait_until_safe` may go on forever. That `wait_until_confirmed` ends, if the probe and the display answer, is only tested.
-- **They stop at your `Panel` and `Probe`.** They don't say that a reading is the cable's true voltage, what the display draws, or what happens when your code gives an error. Nor do they cover which `Fault` your driver's `TimedOut`, `Canceled` or `Malformed` becomes.
-- **The decay time rests on one textbook fact that isn't proved here.** The proofs use (1 + x/n)ⁿ in place of eˣ, where x is the wait divided by RC and n is 2¹²⁸. The fact is that eˣ is larger, but only just, so the difference can only lengthen a wait. By a calculation on paper, a wait may be 1 ms over if the exact time is less than 2⁻⁵⁰ ms short of a whole millisecond.
-- **"Exact" means for the floating-point numbers that are used:** the ones that you pass, and the corrected voltage, which is a rounded product. The sum that marks a rise is rounded too. The proofs trust Stet's big integers, and `units` in decay.stet, which says what a float's bits mean.
+- Neither wait is proved to end, so what's said of its result is proved of calls that do end.
+- Time slept is the sleep that's asked for. The system's timer is trusted not to wake early.
+- They don't cover your `Panel`, your `Probe` or your executor.
+- "Exact" is for the floating-point numbers that are used, so a corrected voltage and the sum that marks a rise are rounded. Stet's big integers are trusted, and so is `units` in decay.stet, which says what a float's bits mean.
+- They use (1 + x/n)ⁿ for eˣ, where n is 2¹²⁸, and rest on the textbook fact that eˣ is slightly larger. That can only lengthen a wait. On paper, it adds 1 ms only if the exact time is within 2⁻⁵⁰ ms of a whole one.
 
-**Checked on every call:** invalid arguments and bad readings are caught by checks that run as they arrive from Rust. That those checks catch them is tested, and not proved.
+**Checked on every call:** invalid arguments and bad readings are caught as they arrive from Rust. That those checks catch them is only tested.
 
 **Only tested:**
-- That the wait agrees with R × C × ln(volts / safe_volts) itself. It's compared with a separate model in high precision.
-- That a slow display lengthens the wait and uses none of the limit, and the text of each `Fault`.
-- That no other readings could clear a cable sooner than low ones with no rise, which is why giving up loses nothing. Generated runs are cleared with a limit of exactly the time that they need.
-- That both waits agree with plain models, with many factors, and on cables that drift.
-- That a simulated cable at 55 V, with 10 V of hum, gets past a gap of 500 and not one of 507, unless the probe's delay undoes that.
-- That no "not cleared" follows a refused argument, an error from your `Panel` or `Probe`, or a dropped call.
-- The Rust side: impossible readings and arguments, probes of many ranges and factors, an error from the `Panel` at each message, a `Panel` that panics, an error from the `Probe`, a driver that gives up on a reading, real sleeps, early polls, dropping the call, several cables at once, and the demo. test/hosts.sh runs those tests.
+- The computed wait agrees with a high-precision model of the formula, and both waits agree with plain models.
+- The confirmed wait ends if the probe and the display answer, and giving up loses nothing, since no other readings could clear the cable sooner.
+- A slow display lengthens the wait and uses none of the limit, and each `Fault` has the right text.
+- A gap of 507 stops simulated hum that gets past one of 500, unless the probe's delay undoes that.
+- On the Rust side, the waits work on the real clock, with early polls and with several cables at once. Each of a driver's answers becomes the right `Fault`. Nothing more is shown after a refused argument, an error or a panic in your display, an error in your probe, or a dropped call.
+
+To run all of the checks, use `stet prove --thorough` and then `stet test --thorough --scripts`.
 
 ## Updating an older station
 [UPDATING.md](UPDATING.md) has the steps for a station that was written for an earlier version.
