@@ -1,6 +1,6 @@
-// Waits until a cable's stored charge has bled below a safe voltage. The terms that its claims use
-// are defined in terms.stet.
+// Waits until a cable's stored charge has bled below a safe voltage.
 
+// terms.stet defines the terms that the claims use, and proofs/loops.stet has the loops' lemmas.
 part terms, proofs/loops
 
 import ./decay
