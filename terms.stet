@@ -71,9 +71,12 @@ spec fn is_unshown_high_reading(shown: F64, setup: Setup) -> Bool {
     and is_high_reading(reading, setup)
 }
 
-// Whether nothing at all is shown, and no wait begins.
+// Whether nothing at all is shown, and no wait begins. With `never called`, and not a total of
+// zero, this also holds of a call that goes on to panic or never ends.
 spec fn is_silent() -> Bool {
-  readings_shown() == 0
+  Panel.show_still_charged never called
+    and Panel.show_unconfirmed never called
+    and Panel.show_safe never called
     and count_down never called
     and Panel.show_countdown never called
     and Panel.show_not_cleared never called
