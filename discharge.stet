@@ -375,7 +375,8 @@ fn Streak.size(self) -> Int {
 }
 
 // Adds a low reading. After a rise the charge may be coming back, so only that reading counts.
-fn Streak.after_low(self, volts: F64, setup: Setup) -> Streak {
+// This and `after_reading` are inline so that the loop's invariants remove their overflow guards.
+inline fn Streak.after_low(self, volts: F64, setup: Setup) -> Streak {
   match self {
     :lows(_, lowest) if volts > lowest + setup.rise_tolerance() => :lows(1, volts)
     :lows(size, lowest) => :lows(size + 1, min(lowest, volts))
@@ -386,7 +387,7 @@ fn Streak.after_low(self, volts: F64, setup: Setup) -> Streak {
 // How many volts a reading may be above the lowest in its streak, and still not be a rise.
 fn Setup.rise_tolerance(self) -> F64 { @safe_volts / 10.0 }
 
-fn Record.after_reading(self, volts: Volts, waited_ms: Int) -> Record {
+inline fn Record.after_reading(self, volts: Volts, waited_ms: Int) -> Record {
   Record { volts, readings: @readings + 1, slept_ms: @slept_ms + waited_ms }
 }
 
